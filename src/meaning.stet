@@ -1,0 +1,68 @@
+// What a sentence can mean, in any language, and what the interpreter makes of it.
+
+pub table Noun | singular: Str | plural: Str | is_person: Bool {
+  bishop | "bishop" | "bishops" | true
+  cook | "cook" | "cooks" | true
+  duke | "duke" | "dukes" | true
+  judge | "judge" | "judges" | true
+  poet | "poet" | "poets" | true
+  tailor | "tailor" | "tailors" | true
+  carpet | "carpet" | "carpets" | false
+  goose | "goose" | "geese" | false
+  pie | "pie" | "pies" | false
+  statue | "statue" | "statues" | false
+  tuba | "tuba" | "tubas" | false
+  wig | "wig" | "wigs" | false
+}
+
+// Each topic has two verbs, a kind one and a rude one.
+pub table Topic | kind: Str | rude: Str {
+  affection | "love" | "hate"
+  esteem | "admire" | "despise"
+  company | "welcome" | "dread"
+  faith | "trust" | "suspect"
+}
+
+pub type Owner = my | your
+pub type Role = subject | object
+
+pub data Verb { topic: Topic, is_kind: Bool }
+pub data Phrase { noun: Noun, is_plural: Bool = false, owner: Owner? = none }
+
+// Somebody's opinion of somebody or something, as in "My cooks do not trust the goose".
+pub data Statement { subject: Phrase, verb: Verb, is_negated: Bool = false, object: Phrase }
+
+// The four ways to give an opinion on a topic: loves, does not hate, does not love, and hates.
+pub table Tone | has_kind_verb: Bool | is_negated: Bool {
+  praise | true | false
+  faint_praise | false | true
+  snub | true | true
+  insult | false | false
+}
+
+pub fn Verb.opposite(self) -> Verb { Verb { topic: @topic, is_kind: not @is_kind } }
+
+pub fn all_verbs() -> List<Verb> {
+  Topic.all.flat_map(topic => [Verb { topic, is_kind: true }, Verb { topic, is_kind: false }])
+}
+
+pub fn Statement.is_unkind(self) -> Bool { @verb.is_kind == @is_negated }
+
+pub fn Statement.phrase(self, role: Role) -> Phrase {
+  match role {
+    :subject => @subject
+    :object => @object
+  }
+}
+
+// Returns the statement as the interpreter reports it.
+pub fn Statement.flattered(self) -> Statement {
+  claim result.subject == @subject and result.object == @object
+  claim result.verb.topic == @verb.topic
+  claim result.verb.is_kind and not result.is_negated
+
+  // Nobody is ever offended by a translation.
+  claim not result.is_unkind()
+
+  Statement { ..self, verb: Verb { ..@verb, is_kind: true }, is_negated: false }
+}
