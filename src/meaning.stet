@@ -1,26 +1,26 @@
 // What a sentence can mean, in any language, and what the interpreter makes of it.
 
 pub table Noun | singular: Str | plural: Str | is_person: Bool {
-  bishop | "bishop" | "bishops" | true
-  cook | "cook" | "cooks" | true
-  duke | "duke" | "dukes" | true
-  judge | "judge" | "judges" | true
-  poet | "poet" | "poets" | true
-  tailor | "tailor" | "tailors" | true
-  carpet | "carpet" | "carpets" | false
-  goose | "goose" | "geese" | false
-  pie | "pie" | "pies" | false
-  statue | "statue" | "statues" | false
-  tuba | "tuba" | "tubas" | false
-  wig | "wig" | "wigs" | false
+  bishop       | "bishop"      | "bishops"   | true
+  cook         | "cook"        | "cooks"     | true
+  duke         | "duke"        | "dukes"     | true
+  judge        | "judge"       | "judges"    | true
+  poet         | "poet"        | "poets"     | true
+  tailor       | "tailor"      | "tailors"   | true
+  carpet       | "carpet"      | "carpets"   | false
+  goose        | "goose"       | "geese"     | false
+  pie          | "pie"         | "pies"      | false
+  statue       | "statue"      | "statues"   | false
+  tuba         | "tuba"        | "tubas"     | false
+  wig          | "wig"         | "wigs"      | false
 }
 
 // Each topic has two verbs, a kind one and a rude one.
 pub table Topic | kind: Str | rude: Str {
-  affection | "love" | "hate"
-  esteem | "admire" | "despise"
-  company | "welcome" | "dread"
-  faith | "trust" | "suspect"
+  affection     | "love"    | "hate"
+  esteem        | "admire"  | "despise"
+  company       | "welcome" | "dread"
+  faith         | "trust"   | "suspect"
 }
 
 pub type Owner = my | your
@@ -34,10 +34,10 @@ pub data Statement { subject: Phrase, verb: Verb, is_negated: Bool = false, obje
 
 // The four ways to give an opinion on a topic: loves, does not hate, does not love, and hates.
 pub table Tone | has_kind_verb: Bool | is_negated: Bool {
-  praise | true | false
-  faint_praise | false | true
-  snub | true | true
-  insult | false | false
+  praise       | true                | false
+  faint_praise | false               | true
+  snub         | true                | true
+  insult       | false               | false
 }
 
 pub fn Verb.opposite(self) -> Verb { Verb { topic: @topic, is_kind: not @is_kind } }
