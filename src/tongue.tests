@@ -1,0 +1,58 @@
+import ./meaning { Phrase, Verb }
+
+fn tongue_of(seed: Int) -> Tongue {
+  var rng = random.new(seed)
+  invent(edit rng)
+}
+
+fn hyphenated(tongue: Tongue, word: Str) -> Text {
+  tongue.split(word)
+    .map(piece => if piece.part is none { "({piece.text})" } else { piece.text })
+    .join("-")
+}
+
+test "no two spellings begin alike" (seed: Int) {
+  spellings = tongue_of(seed).spellings.values()
+  expect spellings.size == 27
+  expect Set.of(spellings.map(spelling => "{spelling[..2]}")).size == spellings.size
+}
+
+test "the seeds use every word order, ending order and negation" {
+  grammars = List.filled_by(100, seed => tongue_of(seed).grammar)
+  expect Set.of(grammars.map(each_one => each_one.word_order)).size == 6
+  expect Set.of(grammars.map(each_one => each_one.ending_order)).size == 6
+  expect Set.of(grammars.map(each_one => each_one.negation)).size == 6
+}
+
+test "what's spoken is understood, however it's typed" (seed: Int, statement: Statement) {
+  tongue = tongue_of(seed)
+  expect tongue.understand(tongue.speak(statement)) == statement
+  expect tongue.understand("  \"{tongue.speak(statement, "-").upper_ascii()}!\"") == statement
+}
+
+test "a changed letter never leaves the meaning as it was" (
+  seed: Int,
+  statement: Statement,
+  position: u8,
+  letter: u8,
+) {
+  tongue = tongue_of(seed)
+  sentence = tongue.speak(statement)
+  at = Int(position) % sentence.size
+  changed = "{sentence[..at]}{Char('a' + letter % 26)}{sentence[at + 1..]}"
+  if tongue.understand(changed) is some(other) { expect tongue.speak(other) == changed }
+}
+
+test "splitting loses no letters" (seed: Int, word: Text) {
+  expect tongue_of(seed).split(word).map(piece => piece.text).join("") == word
+}
+
+test "the parts around a misspelling are still found" (seed: Int) {
+  tongue = tongue_of(seed)
+  cook = tongue.spelling(:noun(:cook))
+  plural = tongue.spelling(:plural)
+  hate = tongue.spelling(:verb(Verb { topic: :affection, is_kind: false }))
+  expect hyphenated(tongue, "xyx{plural}") == "(xyx)-{plural}"
+  expect hyphenated(tongue, "{cook}é{plural}") == "{cook}-(é)-{plural}"
+  expect hyphenated(tongue, "xy{hate}") == "(xy)-{hate}"
+}
