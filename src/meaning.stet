@@ -55,6 +55,13 @@ pub fn Statement.phrase(self, role: Role) -> Phrase {
   }
 }
 
+pub fn Statement.with_phrase(self, role: Role, phrase: Phrase) -> Statement {
+  match role {
+    :subject => Statement { ..self, subject: phrase }
+    :object => Statement { ..self, object: phrase }
+  }
+}
+
 // Returns the statement as the interpreter reports it.
 pub fn Statement.flattered(self) -> Statement {
   claim result.subject == @subject and result.object == @object
@@ -65,4 +72,16 @@ pub fn Statement.flattered(self) -> Statement {
   claim not result.is_unkind()
 
   Statement { ..self, verb: Verb { ..@verb, is_kind: true }, is_negated: false }
+}
+
+// What the player is asked to say. The topic is the player's choice.
+pub data Brief { subject: Phrase, tone: Tone, object: Phrase }
+
+pub fn Brief.on_topic(self, topic: Topic) -> Statement {
+  Statement {
+    subject: @subject,
+    verb: Verb { topic, is_kind: @tone.has_kind_verb },
+    is_negated: @tone.is_negated,
+    object: @object,
+  }
 }

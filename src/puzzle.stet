@@ -1,0 +1,203 @@
+// Makes up a whole puzzle from a seed: the tongue, and each audience's examples and questions.
+import random
+import ./evidence { Example, Lesson, Speaker, isolates, lessons_in, teaches }
+import ./meaning { Brief, Noun, Owner, Phrase, Role, Statement, Tone, Topic }
+import ./tongue { Tongue }
+
+// The audiences, in order, with the number of nouns that each brings in and the tone of its reply.
+pub table Stage | people: Size | things: Size | reply_tone: Tone {
+  gate          | 3            | 2            | :praise
+  banquet       | 1            | 1            | :snub
+  garden        | 1            | 1            | :faint_praise
+  treaty        | 1            | 1            | :insult
+}
+
+fn Stage.new_grammar(self) -> List<Lesson> {
+  match self {
+    :gate => [:roles]
+    :banquet => [:negation]
+    :garden => [:plural]
+    :treaty => [:owner(:my), :owner(:your), :ending_order]
+  }
+}
+
+pub data Audience {
+  stage: Stage,
+  topic: Topic,             // the topic that's new in this audience
+  examples: List<Example>,  // all that has been heard so far, earliest first
+  first_new: Size,          // where this audience's own examples begin
+  remark: Statement,        // The interpreter translates this one,
+  aside: Statement,         // but not this one.
+  brief: Brief,
+}
+
+pub data Puzzle { tongue: Tongue, audiences: List<Audience> }
+
+// Returns one of the replies that meet the brief.
+pub fn Audience.model_reply(self) -> Statement { @brief.on_topic(@topic) }
+
+// Says whether the examples teach all that the three questions need.
+fn Audience.is_fair(self) -> Bool {
+  [@remark, @aside, @model_reply()].all(
+    answer => lessons_in(answer).all(lesson => teaches(@examples, lesson))
+  )
+}
+
+// What has been made up so far.
+type Author {
+  rng: random.Rng,
+  nouns: List<Noun> = [],
+  topics: List<Topic> = [],
+  examples: List<Example> = [],
+  // Who has had an opinion of whom. No question repeats one of these, so no answer can be copied.
+  couples: Set<(Noun, Noun)> = Set(),
+}
+
+fn Author.pick<T: Copy>(edit self, choices: [T]) -> T {
+  @rng.choice(choices) else panic("each stage brings in enough nouns to leave a choice")
+}
+
+fn Author.knows(self, lesson: Lesson) -> Bool { teaches(@examples, lesson) }
+
+// Things have no opinions, and nobody talks about their own kind.
+fn is_sensible(subject: Noun, object: Noun) -> Bool { subject.is_person and subject != object }
+
+// Returns a brief about two nouns that haven't been heard together.
+fn Author.fresh_brief(edit self, tone: Tone, is_gossip: Bool = false) -> Brief {
+  couples = @nouns
+    .flat_map(subject => @nouns.map(object => (subject, object)))
+    .filter(
+      ((subject, object)) => is_sensible(subject, object) and (object.is_person or not is_gossip)
+    )
+    .filter(couple => not @couples.has(couple))
+  (subject, object) = @pick(couples)
+  @couples.add((subject, object))
+  Brief { subject: Phrase { noun: subject }, tone, object: Phrase { noun: object } }
+}
+
+fn Author.add(edit self, speaker: Speaker, statement: Statement) {
+  @examples.push(Example { speaker, statement })
+  @couples.add((statement.subject.noun, statement.object.noun))
+}
+
+fn Author.tones(self) -> List<Tone> {
+  Tone.all.filter(tone => not tone.is_negated or @knows(:negation))
+}
+
+fn Author.unkind_tone(edit self) -> Tone {
+  if @knows(:negation) { @pick([Tone.snub, Tone.insult]) } else { :insult }
+}
+
+// The child is rude, and the ambassador says the same with the other root.
+fn Author.teach_topic(edit self, topic: Topic) {
+  // The first remark is about a person, so that it can be turned around to show the roles.
+  blunt = @fresh_brief(@unkind_tone(), is_gossip: not @knows(:roles)).on_topic(topic)
+  @add(:child, blunt)
+  @add(:ambassador, Statement { ..blunt, verb: blunt.verb.opposite() })
+  @topics.push(topic)
+}
+
+// The child denies a verb that's already known, and the ambassador says the same without denying
+// it.
+fn Author.teach_negation(edit self) {
+  blunt = @fresh_brief(:snub).on_topic(@topics[0])
+  @add(:child, blunt)
+  @add(:ambassador, Statement { ..blunt, is_negated: false })
+}
+
+// Returns the statements that differ from this one by one change to the people and objects.
+fn variations(base: Statement, nouns: [Noun]) -> List<Statement> {
+  var found: List<Statement> = [Statement { ..base, subject: base.object, object: base.subject }]
+  for role in Role.all {
+    phrase = base.phrase(role)
+    changed = nouns.map(noun => Phrase { ..phrase, noun })
+      + Owner.all.map(owner => Phrase { ..phrase, owner })
+      + [Phrase { ..phrase, is_plural: true }]
+    for other in changed { found.push(base.with_phrase(role, other)) }
+  }
+
+  found.filter(statement => is_sensible(statement.subject.noun, statement.object.noun))
+}
+
+// Varies one of this audience's examples, so that the two isolate the lesson.
+fn Author.teach_by_variation(edit self, lesson: Lesson, first_new: Size) {
+  if @knows(lesson) { return }
+  choices = @examples[first_new..]
+    .flat_map(
+      base => variations(base.statement, @nouns)
+        .filter(statement => isolates(lesson, base, Example { speaker: :ambassador, statement }))
+    )
+    .filter(statement => not @examples.any(example => example.statement == statement))
+  @add(:ambassador, @pick(choices))
+}
+
+// Returns a fresh brief that uses all the endings that have been taught.
+fn Author.question(edit self, tone: Tone) -> Brief {
+  var brief = @fresh_brief(tone)
+  if @knows(:plural) {
+    (is_subject_plural, is_object_plural) = @pick([(true, false), (false, true), (true, true)])
+    brief.subject.is_plural = is_subject_plural
+    brief.object.is_plural = is_object_plural
+  }
+
+  if @knows(:ending_order) {
+    owners = @rng.sample(Owner.all, 2)
+    brief.subject.owner = owners[0]
+    brief.object.owner = owners[1]
+  }
+
+  brief
+}
+
+fn Author.write_examples(edit self, stage: Stage, topic: Topic, new_nouns: [Noun]) {
+  first_new = @examples.size
+  @nouns.extend(new_nouns)
+  @teach_topic(topic)
+  if stage.new_grammar().has(:negation) { @teach_negation() }
+
+  // This gives the interpreter an insult to hide, in every audience.
+  @add(:ambassador, @fresh_brief(@unkind_tone()).on_topic(topic))
+
+  for lesson in stage.new_grammar() + new_nouns.map(noun => Lesson.noun(noun)) {
+    @teach_by_variation(lesson, first_new)
+  }
+
+  // Finding the pairs is part of the puzzle. The child's remarks come last.
+  @rng.shuffle(edit @examples[first_new..])
+  @examples[first_new..].sort_by(example => example.speaker is :child)
+}
+
+fn Author.audience(edit self, stage: Stage, topic: Topic, new_nouns: [Noun]) -> Audience {
+  // A question is never asked without the examples that answer it.
+  claim result.is_fair()
+
+  first_new = @examples.size
+  @write_examples(stage, topic, new_nouns)
+
+  // The remark may be as kind as it sounds, but then the aside isn't.
+  remark = @question(@pick(@tones())).on_topic(topic)
+  aside_tone = if remark.is_unkind() { @pick(@tones()) } else { @unkind_tone() }
+  aside = @question(aside_tone).on_topic(@pick(@topics))
+  brief = @question(stage.reply_tone)
+  audience = Audience { stage, topic, examples: @examples, first_new, remark, aside, brief }
+  if not audience.is_fair() { panic("the examples teach all that the questions use") }
+  audience
+}
+
+pub fn generate(seed: Int) -> Puzzle {
+  var rng = random.new(seed)
+  language = tongue.invent(edit rng)
+  var people = Noun.all.filter(noun => noun.is_person)
+  var things = Noun.all.filter(noun => not noun.is_person)
+  rng.shuffle(edit people)
+  rng.shuffle(edit things)
+
+  var author = Author { rng }, audiences = List<Audience>()
+  for at, stage in Stage.all {
+    new_nouns =
+      people.split_off(people.size - stage.people) + things.split_off(things.size - stage.things)
+    audiences.push(author.audience(stage, Topic.all[at], new_nouns))
+  }
+
+  Puzzle { tongue: language, audiences }
+}

@@ -1,0 +1,51 @@
+fn answers(audience: Audience) -> List<Statement> {
+  [audience.remark, audience.aside, audience.model_reply()]
+}
+
+test "a seed always gives the same puzzle" (seed: Int) { expect generate(seed) == generate(seed) }
+
+test "different seeds give different puzzles" {
+  openings = List.filled_by(50, seed => {
+    puzzle = generate(seed)
+    puzzle.tongue.speak(puzzle.audiences[0].remark)
+  })
+
+  expect Set.of(openings).size == 50
+}
+
+test "the child makes a few remarks, all blunt" (seed: Int) {
+  remarks = generate(seed).audiences[3].examples.filter(example => example.speaker is :child)
+  expect remarks.size == 5
+  expect remarks.all(remark => remark.statement.is_unkind())
+}
+
+test "each audience adds a handful of examples, and keeps the numbers of the old ones" (seed: Int) {
+  var heard = List<Example>()
+  for audience in generate(seed).audiences {
+    expect audience.examples[..audience.first_new] == heard
+    expect 4 <= audience.examples.size - heard.size <= 9
+    heard = audience.examples
+  }
+
+  expect Set.of(heard.map(example => example.statement)).size == heard.size
+}
+
+test "all that's heard has been taught" (seed: Int) {
+  for audience in generate(seed).audiences {
+    for statement in audience.examples.map(example => example.statement) + answers(audience) {
+      expect lessons_in(statement).all(lesson => teaches(audience.examples, lesson))
+    }
+  }
+}
+
+test "no answer can be copied from an example, and each audience hides an insult" (seed: Int) {
+  for audience in generate(seed).audiences {
+    expect audience.remark.is_unkind() or audience.aside.is_unkind()
+    for answer in answers(audience) {
+      expect not audience.examples.any(
+        example => example.statement.subject.noun == answer.subject.noun
+          and example.statement.object.noun == answer.object.noun
+      )
+    }
+  }
+}
