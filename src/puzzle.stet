@@ -89,9 +89,9 @@ fn Author.unkind_tone(edit self) -> Tone {
 }
 
 // The child is rude, and the ambassador says the same with the other root.
-fn Author.teach_topic(edit self, topic: Topic) {
+fn Author.teach_topic(edit self, topic: Topic, tone: Tone) {
   // The first remark is about a person, so that it can be turned around to show the roles.
-  blunt = @fresh_brief(@unkind_tone(), is_gossip: not @knows(:roles)).on_topic(topic)
+  blunt = @fresh_brief(tone, is_gossip: not @knows(:roles)).on_topic(topic)
   @add(:child, blunt)
   @add(:ambassador, Statement { ..blunt, verb: blunt.verb.opposite() })
   @topics.push(topic)
@@ -152,11 +152,15 @@ fn Author.question(edit self, tone: Tone) -> Brief {
 fn Author.write_examples(edit self, stage: Stage, topic: Topic, new_nouns: [Noun]) {
   first_new = @examples.size
   @nouns.extend(new_nouns)
-  @teach_topic(topic)
+  childs_tone = @unkind_tone()
+  @teach_topic(topic, childs_tone)
   if stage.new_grammar().has(:negation) { @teach_negation() }
 
-  // This gives the interpreter an insult to hide, in every audience.
-  @add(:ambassador, @fresh_brief(@unkind_tone()).on_topic(topic))
+  // This gives the interpreter something to hide, in every audience. If the child's pair is
+  // negated, it has to be the bare rude root, or the player couldn't be sure where that root begins
+  // and ends.
+  hidden_tone: Tone = if childs_tone is :insult and @knows(:negation) { :snub } else { :insult }
+  @add(:ambassador, @fresh_brief(hidden_tone).on_topic(topic))
 
   for lesson in stage.new_grammar() + new_nouns.map(noun => Lesson.noun(noun)) {
     @teach_by_variation(lesson, first_new)

@@ -1,3 +1,5 @@
+import ./detective { Clue, possible_opinions }
+
 fn answers(audience: Audience) -> List<Statement> {
   [audience.remark, audience.aside, audience.model_reply()]
 }
@@ -48,4 +50,38 @@ test "no answer can be copied from an example, and each audience hides an insult
       )
     }
   }
+}
+
+fn clues(language: Tongue, examples: [Example]) -> List<Clue> {
+  examples.map(example => Clue {
+    sentence: language.speak(example.statement),
+    translation: example.translation(),
+    is_from_child: example.speaker is :child,
+  })
+}
+
+// Says whether every language that explains the examples agrees with the puzzle on each answer, and
+// on the three opinions that it might be mistaken for.
+fn is_settled(language: Tongue, audience: Audience, examples: [Example]) -> Bool {
+  has_negation = audience.stage is not :gate
+  theories = detective.theories(clues(language, examples), has_negation)
+  needed = answers(audience).flat_map(answer => possible_opinions(answer, has_negation))
+  not theories.is_empty()
+    and theories.all(
+      theory => needed.all(statement => theory.say(statement) == language.speak(statement))
+    )
+}
+
+test "the examples settle every answer" {
+  puzzle = generate(each(0..100))
+  for audience in puzzle.audiences {
+    expect is_settled(puzzle.tongue, audience, audience.examples)
+  }
+}
+
+test "without the child, they don't" {
+  puzzle = generate(1)
+  audience = puzzle.audiences[0]
+  flattery = audience.examples.filter(example => example.speaker is :ambassador)
+  expect not is_settled(puzzle.tongue, audience, flattery)
 }

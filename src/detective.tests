@@ -1,0 +1,139 @@
+// A player who sees only the sentences and their translations, and tries every language that could
+// explain them. It knows nothing of how roots and endings are spelled, or of how pairs are chosen,
+// and it calls nothing in grammar.stet, tongue.stet or evidence.stet.
+import ./meaning { Phrase, Statement }
+
+pub data Clue { sentence: Text, translation: Statement, is_from_child: Bool }
+
+// One possible language. Each order is a string of initials, and a marker of negation may hold a
+// space.
+pub data Theory { word_order: Text, ending_order: Text, negation: Text, spellings: Map<Text, Text> }
+
+// A stretch of a sentence, and each list of named parts that it might be spelling.
+data Equation { text: Text, options: List<List<Text>> }
+
+fn noun_parts(theory: Theory, phrase: Phrase, role: Str) -> List<Text> {
+  var parts: List<Text> = [phrase.noun.name]
+  for initial in theory.ending_order.chars {
+    if initial == 'n' and phrase.is_plural { parts.push("plural") }
+    if initial == 'o' and phrase.owner is some(owner) { parts.push(owner.name) }
+    if initial == 'r' { parts.push(role) }
+  }
+
+  parts
+}
+
+fn verb_parts(theory: Theory, statement: Statement) -> List<Text> {
+  topic = statement.verb.topic
+  var parts: List<Text> = [if statement.verb.is_kind { topic.kind } else { topic.rude }]
+  if statement.is_negated and theory.negation != "after" { parts.insert(0, "not before") }
+  if statement.is_negated and theory.negation != "before" { parts.push("not after") }
+  parts
+}
+
+// Returns all that the interpreter's praise could be hiding.
+pub fn possible_opinions(translation: Statement, has_negation: Bool) -> List<Statement> {
+  var opinions = List<Statement>()
+  for is_kind in [true, false] {
+    var opinion = translation
+    opinion.verb.is_kind = is_kind
+    opinions.push(Statement { ..opinion, is_negated: false })
+    if has_negation { opinions.push(Statement { ..opinion, is_negated: true }) }
+  }
+
+  opinions
+}
+
+// The subject and the object are a word each, and the verb has the words that are left.
+fn equations_of(theory: Theory, clue: Clue, has_negation: Bool) -> List<Equation> {
+  var words = clue.sentence.words().map(word => "{word}"), equations = List<Equation>()
+  verb_size = words.size - 2
+  for initial in theory.word_order.chars {
+    size = if initial == 'v' { verb_size } else { 1 }
+    options: List<List<Text>> = match initial {
+      's' => [noun_parts(theory, clue.translation.subject, "subject")]
+      'o' => [noun_parts(theory, clue.translation.object, "object")]
+      _ if clue.is_from_child => [verb_parts(theory, clue.translation)]
+      else => possible_opinions(clue.translation, has_negation)
+        .map(opinion => verb_parts(theory, opinion))
+    }
+
+    equations.push(Equation { text: words[..size].join(" "), options })
+    words.remove_range(0, size)
+  }
+
+  equations
+}
+
+// Adds each way of extending the theory so that the parts spell the text. No two parts are spelled
+// alike.
+fn fit(theory: Theory, parts: [Text], text: Str, edit found: List<Theory>) {
+  part = parts.first() else {
+    if text.is_empty() { found.push(theory) }
+    return
+  }
+
+  if theory.spellings.get(part) is some(spelling) {
+    if text.strip_prefix(spelling) is some(rest) { fit(theory, parts[1..], rest, edit found) }
+    return
+  }
+
+  for size in 1..=text.size {
+    if theory.spellings.any((_, spelling) => spelling == text[..size]) { continue }
+    var extended = theory
+    extended.spellings[part] = text[..size]
+    fit(extended, parts[1..], text[size..], edit found)
+  }
+}
+
+fn theories_of_shape(shape: Theory, clues: [Clue], has_negation: Bool) -> List<Theory> {
+  var theories: List<Theory> = [shape]
+
+  // The plainest evidence goes first, which only keeps the list short.
+  for clue in clues.sorted_by(clue => (not clue.is_from_child, clue.sentence.size)) {
+    if theories.is_empty() { break }
+    for equation in equations_of(shape, clue, has_negation) {
+      var found = List<Theory>()
+      for theory in theories {
+        for parts in equation.options { fit(theory, parts, equation.text, edit found) }
+      }
+
+      theories = found
+    }
+  }
+
+  theories
+}
+
+// Returns every language that explains all the clues.
+pub fn theories(clues: [Clue], has_negation: Bool) -> List<Theory> {
+  var found = List<Theory>()
+  for word_order in ["svo", "sov", "vso", "vos", "osv", "ovs"] {
+    for ending_order in ["nor", "nro", "onr", "orn", "rno", "ron"] {
+      for negation in ["before", "after", "both"] {
+        shape = Theory { word_order, ending_order, negation, spellings: Map() }
+        found.append(theories_of_shape(shape, clues, has_negation))
+      }
+    }
+  }
+
+  found
+}
+
+// Returns the sentence, or none if it has a part that no clue has shown.
+pub fn Theory.say(self, statement: Statement) -> Text? {
+  var stretches = List<Text>()
+  for initial in @word_order.chars {
+    parts = match initial {
+      's' => noun_parts(self, statement.subject, "subject")
+      'o' => noun_parts(self, statement.object, "object")
+      else => verb_parts(self, statement)
+    }
+
+    var stretch = ""
+    for part in parts { stretch.add(try @spellings.get(part)) }
+    stretches.push(stretch)
+  }
+
+  stretches.join(" ")
+}
