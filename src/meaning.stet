@@ -85,3 +85,15 @@ pub fn Brief.on_topic(self, topic: Topic) -> Statement {
     object: @object,
   }
 }
+
+pub fn Brief.is_met_by(self, statement: Statement) -> Bool {
+  claim result == (statement == @on_topic(statement.verb.topic))
+
+  // An insult never passes for a compliment, nor a compliment for an insult.
+  claim if result { statement.is_unkind() == (@tone is :snub | :insult) }
+
+  statement.subject == @subject
+    and statement.object == @object
+    and statement.verb.is_kind == @tone.has_kind_verb
+    and statement.is_negated == @tone.is_negated
+}

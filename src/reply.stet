@@ -1,0 +1,224 @@
+// Judges a reply by its meaning, and if that's wrong, marks each of its parts.
+import ./evidence { Example, Lesson, teaches }
+import ./grammar { Grammar, Part, Slot }
+import ./marks { Mark, are_alternatives, lesson_for_extra, lesson_of }
+import ./meaning { Statement }
+import ./puzzle { Audience }
+import ./tongue { Piece, Tongue }
+
+// The longest sentence has this many parts, so it has no more words however it's spaced.
+const most_words = 11
+
+pub type Judgment =
+  | accepted(Statement)
+  | rejected(meaning: Statement?, marks: List<Mark>)
+  | far_too_long
+
+// A typed word is a list of pieces.
+type Typed = List<Piece>
+
+// Which typed word is an attempt at each slot.
+data Casting { subject: Size?, verb: Size?, object: Size? }
+
+fn Casting.word_for(self, slot: Slot) -> Size? {
+  match slot {
+    :subject => @subject
+    :verb => @verb
+    :object => @object
+  }
+}
+
+// A typed reply, and the right one that it's compared with.
+type Comparison { grammar: Grammar, words: [Typed], target: Statement, examples: [Example] }
+
+fn is_negation(piece: Piece) -> Bool { piece.part is some(part) and part.is_negation() }
+
+fn Comparison.wanted(self, slot: Slot) -> List<Part> {
+  @grammar.slot_words(@target, slot).flat_map(word => word).filter(part => not part.is_negation())
+}
+
+fn Comparison.is_in_order(self, casting: Casting) -> Bool {
+  @grammar.word_order.slots.filter_map(slot => casting.word_for(slot)).is_sorted()
+}
+
+// Scores how well the words fit their slots. A root outweighs an ending, so that two nouns with
+// each other's endings are marked as that, and not as two wrong roots.
+fn Comparison.fit(self, casting: Casting) -> Int {
+  var score = if @is_in_order(casting) { 1 } else { 0 }
+  for slot in Slot.all {
+    word = @words[casting.word_for(slot) else continue]
+    parts = word.filter_map(piece => piece.part)
+    score += 2
+    for wanted in @wanted(slot) {
+      if parts.has(wanted) {
+        score += if wanted.is_root() { 5 } else if wanted is :role(_) { 3 } else { 1 }
+      }
+    }
+
+    if parts.any(part => part is :verb(_)) {
+      score += if slot is :verb { 4 } else { -1 }
+    }
+  }
+
+  score
+}
+
+fn Comparison.best_casting(self) -> Casting {
+  var choices: List<Size?> = []
+  for at, word in @words {
+    if not word.all(is_negation) { choices.push(at) }
+  }
+
+  choices.push(none)
+  var castings = List<Casting>()
+  for subject in choices {
+    for verb in choices {
+      for object in choices {
+        used = [subject, verb, object].filter_map(choice => choice)
+        if Set.of(used).size == used.size { castings.push(Casting { subject, verb, object }) }
+      }
+    }
+  }
+
+  castings.max_by(casting => @fit(casting)) else panic("casting no word at all is always possible")
+}
+
+// Says whether a marker of negation stands just where the grammar puts it, beside the verb.
+fn Comparison.is_in_place(
+  self,
+  marker: Part,
+  word_at: Size,
+  piece_at: Size,
+  verb_at: Size,
+) -> Bool {
+  word = @words[word_at]
+  is_a_word = @grammar.slot_words(@target, :verb).size > 1
+  match (marker is :not_before, is_a_word) {
+    (true, true) => word.size == 1 and word_at == verb_at - 1
+    (false, true) => word.size == 1 and word_at == verb_at + 1
+    (true, false) => word_at == verb_at and piece_at == 0
+    (false, false) => word_at == verb_at and piece_at == word.size - 1
+  }
+}
+
+// Takes from `missing` the part that a wrong piece was probably meant to be.
+fn take_intended(edit missing: List<Part>, piece: Piece) -> Part? {
+  at = try missing.find_where(wanted => if piece.part is some(part) {
+    are_alternatives(part, wanted)
+  } else {
+    true
+  })
+
+  missing.remove(at)
+}
+
+fn missing_mark(part: Part) -> Mark {
+  Mark { text: "", verdict: :mistake(:missing(part), lesson_of(part)) }
+}
+
+// Returns the lesson that shows how a word in this slot, or one in no slot, ought to look.
+fn Comparison.word_lesson(self, slot: Slot?) -> Lesson {
+  match slot {
+    some(:subject | :object) => :roles
+    _ if @target.is_negated => :negation
+    some(:verb) => :topic(@target.verb.topic)
+    none => :roles
+  }
+}
+
+// Marks one typed word. Negation may turn up in any word, so `markers` has those still to be found.
+fn Comparison.mark_word(
+  self,
+  word_at: Size,
+  casting: Casting,
+  edit markers: List<Part>,
+) -> List<Mark> {
+  word = @words[word_at]
+  slot = Slot.all.first_where(slot => casting.word_for(slot) == word_at)
+  wanted: List<Part> = if slot is some(filled) { @wanted(filled) } else { [] }
+  var missing = wanted.filter(part => not word.any(piece => piece.part == part))
+  var found = List<Part>(), marked = List<Mark>()
+  for piece_at, piece in word {
+    verdict: marks.Verdict = if piece.part is some(part) and markers.find(part) is some(at) {
+      _ = markers.remove(at)
+      is_placed = casting.verb is some(verb_at) and @is_in_place(part, word_at, piece_at, verb_at)
+      if is_placed or casting.verb is none {
+        :right(part)
+      } else {
+        :mistake(:misplaced_negation, :negation)
+      }
+    } else if piece.part is some(part) and wanted.has(part) and not found.has(part) {
+      found.push(part)
+      :right(part)
+    } else if take_intended(edit missing, piece) is some(intended) {
+      :mistake(:wrong(intended), lesson_of(intended))
+    } else {
+      :mistake(:extra, lesson_for_extra(piece.part, @word_lesson(slot), @examples))
+    }
+
+    marked.push(Mark { text: piece.text, verdict })
+  }
+
+  marked.append(missing.map(missing_mark))
+  if found != wanted.filter(part => found.has(part)) {
+    text = word.map(piece => piece.text).join("")
+    marked.push(Mark { text, verdict: :mistake(:ending_order, order_lesson(found)) })
+  }
+
+  marked
+}
+
+// Returns the lesson whose pair shows these parts of a noun in their order.
+fn order_lesson(parts: [Part]) -> Lesson {
+  match (parts.has(:plural), parts.first_where(part => part is :owner(_))) {
+    (true, some(_)) => :ending_order
+    (true, none) => :plural
+    (false, some(owner)) => lesson_of(owner)
+    (false, none) => :roles
+  }
+}
+
+fn Comparison.mark(self) -> List<Mark> {
+  casting = @best_casting()
+  var markers =
+    @grammar.slot_words(@target, :verb).flat_map(word => word).filter(part => part.is_negation())
+  var marked = List<Mark>()
+  for word_at in 0..@words.size { marked.append(@mark_word(word_at, casting, edit markers)) }
+  for slot in @grammar.word_order.slots {
+    if casting.word_for(slot) is none { marked.push(missing_mark(@wanted(slot)[0])) }
+  }
+
+  if markers.first() is some(marker) { marked.push(missing_mark(marker)) }
+  if not @is_in_order(casting) {
+    marked.push(Mark { text: "", verdict: :mistake(:word_order, :roles) })
+  }
+
+  marked
+}
+
+// Returns the right reply that's nearest to what was typed. It keeps the player's topic, unless no
+// pair could explain a mistake in it.
+fn nearest_reply(words: [Typed], audience: Audience) -> Statement {
+  for piece in words.flat_map(word => word) {
+    some(:verb(verb)) = piece.part else continue
+    if teaches(audience.examples, :topic(verb.topic)) { return audience.brief.on_topic(verb.topic) }
+  }
+
+  audience.model_reply()
+}
+
+pub fn judge(language: Tongue, audience: Audience, line: Str) -> Judgment {
+  claim (result is :accepted(_))
+    == (language.understand(line) is some(said) and audience.brief.is_met_by(said))
+  claim if result is :accepted(said) { language.understand(line) == said }
+
+  understood = language.understand(line)
+  if understood is some(said) and audience.brief.is_met_by(said) { return :accepted(said) }
+  words = language.hear(line)
+  if words.size > most_words { return :far_too_long }
+  target = nearest_reply(words, audience)
+  :rejected(
+    understood,
+    Comparison { grammar: language.grammar, words, target, examples: audience.examples }.mark(),
+  )
+}
