@@ -9,6 +9,8 @@ pub type Fault =
   | misplaced_negation
   | ending_order
   | word_order
+  | misread  // This one and the next are mistakes in a translation.
+  | imagined(Part)
 
 pub type Verdict = right(Part) | mistake(Fault, Lesson)
 
@@ -41,12 +43,17 @@ pub fn lesson_for_extra(part: Part?, word_lesson: Lesson, examples: [Example]) -
   if teaches(examples, word_lesson) { word_lesson } else { :roles }
 }
 
+pub fn mistakes_in(marks: [Mark]) -> List<(Fault, Lesson)> {
+  marks.filter_map(mark => if mark.verdict is :mistake(fault, lesson) {
+    (fault, lesson)
+  } else {
+    none
+  })
+}
+
 // Returns the lesson of each mistake, without repeats.
 pub fn lessons_to_review(marks: [Mark]) -> List<Lesson> {
   var lessons = List<Lesson>()
-  for mark in marks {
-    if mark.verdict is :mistake(_, lesson) { lessons.push_unique(lesson) }
-  }
-
+  for (_, lesson) in mistakes_in(marks) { lessons.push_unique(lesson) }
   lessons
 }

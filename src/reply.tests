@@ -20,11 +20,7 @@ fn Setting.judge_words(self, words: [Word]) -> Judgment {
 
 fn mistakes(judgment: Judgment) -> List<(Fault, Lesson)> {
   :rejected(_, marked) = judgment else panic("it should have been rejected")
-  marked.filter_map(mark => if mark.verdict is :mistake(fault, lesson) {
-    (fault, lesson)
-  } else {
-    none
-  })
+  marks.mistakes_in(marked)
 }
 
 fn Setting.mistakes_in(self, statement: Statement) -> List<(Fault, Lesson)> {
