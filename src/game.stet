@@ -1,0 +1,175 @@
+// One game: it takes the player's lines, and returns pages to print.
+import printf
+import ./english
+import ./marks { Mark }
+import ./meaning { Statement, Topic }
+import ./page { Page }
+import ./puzzle { Audience, Puzzle }
+import ./reading
+import ./reply
+import ./story
+
+// Each audience asks these in turn.
+type Question = remark | aside | reply
+
+pub type Game { seed: Int, puzzle: Puzzle, finished: Size = 0 }
+
+pub fn Game.new(seed: Int) -> Game { Game { seed, puzzle: puzzle.generate(seed) } }
+
+fn Game.question_count(self) -> Int { @puzzle.audiences.size * Question.all.size }
+fn Game.audience(self) -> read Audience { @puzzle.audiences[@finished / Question.all.size] }
+fn Game.question(self) -> Question { Question.all[@finished % Question.all.size] }
+
+pub fn Game.is_over(self) -> Bool { @finished == @question_count() }
+
+// Returns the answer to the current question, or for a reply, one of them.
+fn Game.answer(self) -> Statement {
+  match @question() {
+    :remark => @audience().remark
+    :aside => @audience().aside
+    :reply => @audience().model_reply()
+  }
+}
+
+fn possible_opinions(topic: Topic, has_negation: Bool) -> Text {
+  if not has_negation { return "\"{topic.kind}\" or \"{topic.rude}\"" }
+  "\"{topic.kind}\", \"{topic.rude}\", \"not {topic.kind}\" or \"not {topic.rude}\""
+}
+
+fn Game.open_audience(self, edit page: Page) {
+  audience = @audience()
+  scene = story.scene(audience.stage)
+  page.paragraph("=== Day {Int(audience.stage) + 1}: {scene.title} ===")
+  opinions = possible_opinions(audience.topic, has_negation: audience.stage is not :gate)
+  page.paragraph(
+    "{scene.setting} When the interpreter says \"{audience.topic.kind}\", the truth may be {opinions}."
+  )
+
+  heard = List.filled_by(audience.examples.size, at => at).filter(at => at >= audience.first_new)
+  page.paragraph("The ambassador, as the interpreter tells it:")
+  page.examples(
+    @puzzle.tongue,
+    audience.examples,
+    heard.filter(at => audience.examples[at].speaker is :ambassador),
+  )
+  page.paragraph("His daughter (*), overheard:")
+  page.examples(
+    @puzzle.tongue,
+    audience.examples,
+    heard.filter(at => audience.examples[at].speaker is :child),
+  )
+}
+
+fn Game.ask(self, edit page: Page) {
+  sentence = @puzzle.tongue.speak(@answer())
+  match @question() {
+    :remark => {
+      page.paragraph("The ambassador turns to the Queen:")
+      page.row("\"{sentence}\"")
+      page.row("Interpreter: \"{english.write(@answer().flattered())}\"")
+      page.paragraph("What did he really say? Answer in English.")
+    }
+    :aside => {
+      page.paragraph("{story.scene(@audience().stage).excuse}, the ambassador mutters:")
+      page.row("\"{sentence}\"")
+      page.paragraph("What did he say? Give the whole sentence in English.")
+    }
+    :reply => page.paragraph(story.instructions(@audience().brief))
+  }
+}
+
+pub fn Game.opening(self) -> Page {
+  var page = Page()
+  page.paragraph("THE FLATTERING INTERPRETER (seed {@seed})")
+  for paragraph in story.opening { page.paragraph(paragraph) }
+  @open_audience(edit page)
+  @ask(edit page)
+  page
+}
+
+// Shows the sentence that settles the question, in its parts, and goes on to the next.
+fn Game.advance(edit self, edit page: Page, said: Statement) {
+  page.row("{@puzzle.tongue.speak(said, "-")}  =  {english.write(said)}")
+  if @question() is :reply { page.paragraph(story.scene(@audience().stage).outcome) }
+  @finished += 1
+  if @is_over() { return }
+  if @question() is :remark { @open_audience(edit page) }
+  @ask(edit page)
+}
+
+fn Game.correct(self, edit page: Page, marked: [Mark]) {
+  page.marks(@puzzle.tongue, @audience().examples, marked)
+  @ask_again(edit page)
+}
+
+fn Game.ask_again(self, edit page: Page) {
+  if @question() is :reply {
+    @ask(edit page)
+  } else {
+    page.paragraph("In English, what does \"{@puzzle.tongue.speak(@answer())}\" really mean?")
+  }
+}
+
+fn Game.explain_english(self, edit page: Page, problem: english.Unreadable) {
+  verbs = Topic.all[..=Int(@audience().topic)].map(topic => "{topic.kind}, {topic.rude}").join(", ")
+  page.paragraph(match problem {
+    :no_verb => "I found no opinion in that. The verbs so far are {verbs}."
+    :not_a_phrase("") => "Say who has the opinion, and of what, as in \"the cook loves the pie\"."
+    :not_a_phrase(words) => "I can't place \"{printf.replace_control_chars(words)}\". Name people and objects as the examples do."
+  })
+}
+
+fn Game.check_translation(edit self, edit page: Page, line: Str) {
+  truth = @answer()
+  given: Statement? = if @question() is :remark { truth.flattered() } else { none }
+  guess = english.read(line, given) catch problem {
+    @explain_english(edit page, problem)
+    return
+  }
+
+  if guess != truth {
+    page.paragraph("Not quite. Here is his sentence, part by part:")
+    @correct(edit page, reading.mark(@puzzle.tongue, @audience().examples, truth, guess))
+    return
+  }
+
+  page.paragraph(
+    if given == truth { "Right. For once, the interpreter changed nothing." } else { "Right." }
+  )
+  @advance(edit page, truth)
+}
+
+fn Game.check_reply(edit self, edit page: Page, line: Str) {
+  match reply.judge(@puzzle.tongue, @audience(), line) {
+    :accepted(said) => {
+      page.paragraph("Well said.")
+      @advance(edit page, said)
+    }
+    :rejected(meaning, marked) => {
+      page.paragraph(
+        if meaning is some(said) {
+          "The ambassador raises an eyebrow. You said: \"{english.write(said)}\""
+        } else {
+          "The ambassador looks blank. That isn't a sentence in his tongue."
+        }
+      )
+      @correct(edit page, marked)
+    }
+    :far_too_long => page.paragraph("That's a speech. One short sentence will do.")
+  }
+}
+
+pub fn Game.respond(edit self, line: Str) -> Page {
+  require not @is_over()
+
+  var page = Page()
+  if line.is_blank() {
+    @ask_again(edit page)
+  } else if @question() is :reply {
+    @check_reply(edit page, line)
+  } else {
+    @check_translation(edit page, line)
+  }
+
+  page
+}
