@@ -1,6 +1,7 @@
 // One game: it takes the player's lines, and returns pages to print.
 import printf
 import ./english
+import ./evidence { lessons_in }
 import ./marks { Mark }
 import ./meaning { Statement, Topic }
 import ./page { Page }
@@ -12,7 +13,37 @@ import ./story
 // Each audience asks these in turn.
 type Question = remark | aside | reply
 
-pub type Game { seed: Int, puzzle: Puzzle, finished: Size = 0 }
+pub type Game {
+  seed: Int,
+  puzzle: Puzzle,
+  finished: Size = 0,  // how many questions have been answered or skipped
+  hints: Size = 0,     // how many have been given for the current question
+  has_quit: Bool = false,
+}
+
+// No sentence in either language can be mistaken for one of these.
+type Command = notes(Text) | hint | skip | help | quit
+
+const command_help: List<Text> = [
+  "notes        list every example so far",
+  "notes TEXT   list those that contain TEXT, in either language",
+  "hint         show a pair of examples that helps with this question",
+  "skip         be told the answer, and move on",
+  "help         show this list",
+  "quit         leave the court",
+]
+
+fn read_command(line: Str) -> Command? {
+  words = english.words_of(line)
+  match words {
+    ["notes", ..] => :notes(words[1..].join(" "))
+    ["hint"] => :hint
+    ["skip"] => :skip
+    ["help"] => :help
+    ["quit"] => :quit
+    else => none
+  }
+}
 
 pub fn Game.new(seed: Int) -> Game { Game { seed, puzzle: puzzle.generate(seed) } }
 
@@ -20,7 +51,7 @@ fn Game.question_count(self) -> Int { @puzzle.audiences.size * Question.all.size
 fn Game.audience(self) -> read Audience { @puzzle.audiences[@finished / Question.all.size] }
 fn Game.question(self) -> Question { Question.all[@finished % Question.all.size] }
 
-pub fn Game.is_over(self) -> Bool { @finished == @question_count() }
+pub fn Game.is_over(self) -> Bool { @has_quit or @finished == @question_count() }
 
 // Returns the answer to the current question, or for a reply, one of them.
 fn Game.answer(self) -> Statement {
@@ -82,6 +113,7 @@ pub fn Game.opening(self) -> Page {
   var page = Page()
   page.paragraph("THE FLATTERING INTERPRETER (seed {@seed})")
   for paragraph in story.opening { page.paragraph(paragraph) }
+  page.paragraph("At any time you can type notes, hint, skip, help or quit.")
   @open_audience(edit page)
   @ask(edit page)
   page
@@ -92,6 +124,7 @@ fn Game.advance(edit self, edit page: Page, said: Statement) {
   page.row("{@puzzle.tongue.speak(said, "-")}  =  {english.write(said)}")
   if @question() is :reply { page.paragraph(story.scene(@audience().stage).outcome) }
   @finished += 1
+  @hints = 0
   if @is_over() { return }
   if @question() is :remark { @open_audience(edit page) }
   @ask(edit page)
@@ -159,12 +192,65 @@ fn Game.check_reply(edit self, edit page: Page, line: Str) {
   }
 }
 
+fn Game.show_notes(self, edit page: Page, search: Str) {
+  examples = @audience().examples
+  wanted = search.replace("-", "")
+  found = List.filled_by(examples.size, at => at).filter(at => {
+    @puzzle.tongue.speak(examples[at].statement).contains(wanted)
+      or english.write(examples[at].translation()).lower_ascii().contains(wanted)
+  })
+
+  page.paragraph(
+    if found.is_empty() {
+      "Nothing in your notes has that."
+    } else {
+      "Your notes. Only the daughter's opinions (*) can be taken as they stand."
+    }
+  )
+  page.examples(@puzzle.tongue, examples, found)
+}
+
+// Each hint shows the next pair that the answer depends on, and after the last they start again.
+fn Game.show_hint(edit self, edit page: Page) {
+  lessons = lessons_in(@answer())
+  page.pair(@puzzle.tongue, @audience().examples, lessons[@hints % lessons.size])
+  @hints += 1
+}
+
+fn Game.obey(edit self, edit page: Page, command: Command) {
+  match command {
+    :notes(search) => {
+      @show_notes(edit page, search)
+      @ask_again(edit page)
+    }
+    :hint => {
+      @show_hint(edit page)
+      @ask_again(edit page)
+    }
+    :skip => {
+      page.paragraph("The daughter sighs, and spells it out for you:")
+      @advance(edit page, @answer())
+    }
+    :help => {
+      page.paragraph("Type your answer. You may put hyphens between a word's parts. Or type:")
+      for line in command_help { page.row(line) }
+      @ask_again(edit page)
+    }
+    :quit => {
+      page.paragraph("You slip away. To meet this ambassador again, use --seed {@seed}.")
+      @has_quit = true
+    }
+  }
+}
+
 pub fn Game.respond(edit self, line: Str) -> Page {
   require not @is_over()
 
   var page = Page()
   if line.is_blank() {
     @ask_again(edit page)
+  } else if read_command(line) is some(command) {
+    @obey(edit page, command)
   } else if @question() is :reply {
     @check_reply(edit page, line)
   } else {

@@ -43,3 +43,38 @@ test "any line at any question gets an answer" (seed: Int, question: u8, line: T
   var game = Game { ..Game(seed), finished: Int(question) % 12 }
   expect not game.say(line).is_blank()
 }
+
+test "the notes list what has been heard, and can be searched in either language" {
+  var game = Game(1)
+  expect game.say("notes").count(" The ") == 7
+  expect game.say("notes tubil").count(" The ") == 2
+  expect game.say("NOTES -or Tubil").count(" The ") == 2
+  expect game.say("notes the cook").count(" The ") == 1
+  expect game.say("notes zebra").contains("Nothing in your notes has that.")
+  expect game.finished == 0
+}
+
+test "searching the notes doesn't see through the interpreter" {
+  var game = Game(1)
+  expect game.say("notes hates").count(" The ") == 1
+}
+
+test "hints go through every pair that the answer needs, at every question" (seed: Int) {
+  var game = Game(seed)
+  while not game.is_over() {
+    needed = lessons_in(game.answer()).size
+    var hints = List<Text>()
+    for _ in 0..=needed { hints.push(game.say("hint")) }
+    expect Set.of(hints).size == needed and hints[needed] == hints[0]
+    _ = game.say("skip")
+  }
+}
+
+test "skip gives the answer, help changes nothing, and quit ends the game" {
+  var game = Game(1)
+  expect game.say("skip").contains("The cook hates the poet.")
+  expect game.say("help").contains("notes TEXT")
+  expect game.finished == 1 and not game.is_over()
+  expect game.say("quit").contains("--seed 1")
+  expect game.is_over()
+}
