@@ -1,5 +1,6 @@
 // One game: it takes the player's lines, and returns pages to print.
 import printf
+import ./ending
 import ./english
 import ./evidence { lessons_in }
 import ./marks { Mark }
@@ -16,8 +17,10 @@ type Question = remark | aside | reply
 pub type Game {
   seed: Int,
   puzzle: Puzzle,
-  finished: Size = 0,  // how many questions have been answered or skipped
-  hints: Size = 0,     // how many have been given for the current question
+  finished: Size = 0,         // how many questions have been answered or skipped
+  hints: Size = 0,            // how many have been given for the current question
+  has_slipped: Bool = false,  // whether the current question has had a wrong answer
+  unaided: Size = 0,          // how many were right at the first try, with no hint
   has_quit: Bool = false,
 }
 
@@ -125,12 +128,23 @@ fn Game.advance(edit self, edit page: Page, said: Statement) {
   if @question() is :reply { page.paragraph(story.scene(@audience().stage).outcome) }
   @finished += 1
   @hints = 0
-  if @is_over() { return }
+  @has_slipped = false
+  if @is_over() {
+    ending.add(edit page, @puzzle, @unaided, @question_count())
+    return
+  }
+
   if @question() is :remark { @open_audience(edit page) }
   @ask(edit page)
 }
 
-fn Game.correct(self, edit page: Page, marked: [Mark]) {
+fn Game.accept(edit self, edit page: Page, said: Statement) {
+  if @hints == 0 and not @has_slipped { @unaided += 1 }
+  @advance(edit page, said)
+}
+
+fn Game.correct(edit self, edit page: Page, marked: [Mark]) {
+  @has_slipped = true
   page.marks(@puzzle.tongue, @audience().examples, marked)
   @ask_again(edit page)
 }
@@ -169,14 +183,14 @@ fn Game.check_translation(edit self, edit page: Page, line: Str) {
   page.paragraph(
     if given == truth { "Right. For once, the interpreter changed nothing." } else { "Right." }
   )
-  @advance(edit page, truth)
+  @accept(edit page, truth)
 }
 
 fn Game.check_reply(edit self, edit page: Page, line: Str) {
   match reply.judge(@puzzle.tongue, @audience(), line) {
     :accepted(said) => {
       page.paragraph("Well said.")
-      @advance(edit page, said)
+      @accept(edit page, said)
     }
     :rejected(meaning, marked) => {
       page.paragraph(

@@ -78,3 +78,20 @@ test "skip gives the answer, help changes nothing, and quit ends the game" {
   expect game.say("quit").contains("--seed 1")
   expect game.is_over()
 }
+
+test "a perfect game scores every question" (seed: Int) {
+  var game = Game(seed), last_page = ""
+  while not game.is_over() { last_page = game.say(game.right_line()) }
+  expect last_page.contains("You got 12 of 12") and last_page.contains("Royal Interpreter")
+}
+
+test "a mistake, a hint or a skip costs that question's point, and nothing else does" {
+  var game = Game(1)
+  for line in ["loves", "hates", "hint", "poet loves cook", "skip", "notes", "help", "", "eh?"] {
+    _ = game.say(line)
+  }
+
+  var last_page = ""
+  while not game.is_over() { last_page = game.say(game.right_line()) }
+  expect last_page.contains("You got 9 of 12")
+}
