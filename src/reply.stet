@@ -9,6 +9,9 @@ import ./tongue { Piece, Tongue }
 // The longest sentence has this many parts, so it has no more words however it's spaced.
 const most_words = 11
 
+// This is some three times the longest sentence. Marks for more would only fill the screen.
+const most_letters = 100
+
 pub type Judgment =
   | accepted(Statement)
   | rejected(meaning: Statement?, marks: List<Mark>)
@@ -215,7 +218,8 @@ pub fn judge(language: Tongue, audience: Audience, line: Str) -> Judgment {
   understood = language.understand(line)
   if understood is some(said) and audience.brief.is_met_by(said) { return :accepted(said) }
   words = language.hear(line)
-  if words.size > most_words { return :far_too_long }
+  letters = words.sum(word => word.sum(piece => piece.text.char_count()))
+  if words.size > most_words or letters > most_letters { return :far_too_long }
   target = nearest_reply(words, audience)
   :rejected(
     understood,

@@ -182,6 +182,8 @@ test "a speech is too long to mark" {
   setting = setting_of(1, :gate)
   expect judge(setting.language, setting.audience, "la ".repeat(11)) is :rejected(_, _)
   expect judge(setting.language, setting.audience, "la ".repeat(12)) is :far_too_long
+  expect judge(setting.language, setting.audience, "us".repeat(50)) is :rejected(_, _)
+  expect judge(setting.language, setting.audience, "us".repeat(51)) is :far_too_long
 }
 
 test "a stray verb that hasn't been heard yet still leads to a pair" {

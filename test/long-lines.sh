@@ -1,0 +1,20 @@
+#!/bin/sh
+# Gives the built program, $PROGRAM, lines of a few megabytes at each kind of question.
+set -eu
+
+many() { yes "$1" | head -n 1000000 | tr -d '\n'; echo; }
+
+{
+  many 'cook '
+  printf 'notes '; many 'x '
+  echo skip
+  echo skip
+  many 'situs '
+  many 'us'
+  echo quit
+} | "$PROGRAM" --seed 1 > out
+
+grep -q 'I found no opinion in that' out
+grep -q 'Nothing in your notes has that' out
+[ "$(grep -c "That's a speech" out)" = 2 ]
+grep -q 'You slip away' out
