@@ -186,12 +186,19 @@ fn Game.check_translation(edit self, edit page: Page, line: Str) {
   @accept(edit page, truth)
 }
 
+fn is_english(line: Str) -> Bool {
+  _ = english.read(line) catch _ { return false }
+  true
+}
+
 fn Game.check_reply(edit self, edit page: Page, line: Str) {
   match reply.judge(@puzzle.tongue, @audience(), line) {
     :accepted(said) => {
       page.paragraph("Well said.")
       @accept(edit page, said)
     }
+    :rejected(_, _) if is_english(line) =>
+      page.paragraph("He has no English. Say it in his tongue.")
     :rejected(meaning, marked) => {
       page.paragraph(
         if meaning is some(said) {

@@ -95,3 +95,9 @@ test "a mistake, a hint or a skip costs that question's point, and nothing else 
   while not game.is_over() { last_page = game.say(game.right_line()) }
   expect last_page.contains("You got 9 of 12")
 }
+
+test "a reply in English isn't counted as a mistake" {
+  var game = Game { ..Game(1), finished: 2 }
+  expect game.say("The cook loves the duke.").contains("Say it in his tongue.")
+  expect game.finished == 2 and not game.has_slipped
+}
