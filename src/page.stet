@@ -90,7 +90,7 @@ fn fault_text(fault: marks.Fault) -> Text {
     :ending_order => "has its parts in the wrong order"
     :word_order => "the words are in the wrong order"
     :misread => "you misread or overlooked this"
-    :imagined(part) => "nothing in this word {does(part)}"
+    :imagined(part) => "nothing here {does(part)}"
   }
 }
 
