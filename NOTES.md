@@ -14,3 +14,20 @@
 5. My reply is accepted if it means what I was asked to say, and never otherwise.
 6. When I'm wrong, I'm told which part is wrong, and shown two examples that differ only in that.
 7. The same seed always gives the same puzzle.
+
+## Other rules
+- A reply may use any verb of the tone that's asked for, even one from a later day. But the marks for
+  a wrong reply compare it only with verbs that have been heard.
+- The tones are distinct: "does not love" isn't accepted for "hates", in a reply or a translation.
+- Word order is part of the grammar, so a reply in another order is wrong even if its endings are right.
+- Capitals, punctuation around words, and hyphens in a reply are ignored. In English, "the" and
+  agreement are optional, and where the interpreter has spoken, the opinion alone is enough.
+- "My" and "your" are translated as they're spoken, and don't change with the speaker.
+- Where the mistake is a part that shouldn't be there, and it's nonsense or hasn't been heard yet, no
+  pair can isolate it. The player is shown a pair for that word's root, role or negation instead.
+- Every mistake names its pair by number, and the first three pairs are printed.
+- A reply of more than 11 words or 100 letters isn't marked.
+- No question is about a subject and an object that an earlier sentence has put together.
+- A question can be tried any number of times. It scores if it's right with no hint and no marked
+  mistake. Unreadable English, a reply in English and an overlong reply cost nothing.
+- The end of input ends the game quietly, with exit code 0.
