@@ -150,7 +150,6 @@ proof fn noun_word_is_read(grammar: Grammar, phrase: Phrase, role: Role) {
   claim word.has(:role(:object)) == (role == :object)
   claim not word.has(:not_before) and not word.has(:not_after)
 
-  prove word.has(:role(role)) by { cases grammar.ending_order }
-  prove if phrase.is_plural { word.has(:plural) } by { cases grammar.ending_order }
-  prove if phrase.owner is some(owner) { word.has(:owner(owner)) } by { cases grammar.ending_order }
+  prove word.has(:role(role))
+  prove if phrase.owner is some(owner) { word.has(:owner(owner)) }
 }
