@@ -1,7 +1,7 @@
 // A player who sees only the sentences and their translations, and tries every language that could
 // explain them. It knows nothing of how roots and endings are spelled, or of how pairs are chosen,
 // and it calls nothing in grammar.stet, tongue.stet or evidence.stet.
-import ./meaning { Phrase, Statement }
+import ./meaning { Noun, Owner, Phrase, Statement, all_verbs }
 
 pub data Clue { sentence: Text, translation: Statement, is_from_child: Bool }
 
@@ -120,6 +120,12 @@ pub fn theories(clues: [Clue], has_negation: Bool) -> List<Theory> {
   found
 }
 
+fn Theory.spell(self, parts: [Text]) -> Text? {
+  var stretch = ""
+  for part in parts { stretch.add(try @spellings.get(part)) }
+  stretch
+}
+
 // Returns the sentence, or none if it has a part that no clue has shown.
 pub fn Theory.say(self, statement: Statement) -> Text? {
   var stretches = List<Text>()
@@ -130,10 +136,34 @@ pub fn Theory.say(self, statement: Statement) -> Text? {
       else => verb_parts(self, statement)
     }
 
-    var stretch = ""
-    for part in parts { stretch.add(try @spellings.get(part)) }
-    stretches.push(stretch)
+    stretches.push(try @spell(parts))
   }
 
   stretches.join(" ")
+}
+
+fn Theory.phrases_in(self, sentence: Str, role: Str) -> List<Phrase> {
+  owners: List<Owner?> = [none, :my, :your]
+  Noun.all
+    .flat_map(noun => owners.map(owner => Phrase { noun, owner }))
+    .flat_map(phrase => [phrase, Phrase { ..phrase, is_plural: true }])
+    .filter(
+      phrase => @spell(noun_parts(self, phrase, role)) is some(word) and sentence.words().has(word)
+    )
+}
+
+// Returns each statement that this language would put as the sentence.
+pub fn Theory.meanings(self, sentence: Str) -> List<Statement> {
+  var guesses = List<Statement>()
+  for subject in @phrases_in(sentence, "subject") {
+    for object in @phrases_in(sentence, "object") {
+      for verb in all_verbs() {
+        for is_negated in [false, true] {
+          guesses.push(Statement { subject, verb, is_negated, object })
+        }
+      }
+    }
+  }
+
+  guesses.filter(guess => @say(guess) == sentence)
 }

@@ -1,0 +1,136 @@
+// Plays whole games from the printed pages alone. The other tests take their answers from the
+// puzzle, so they can't tell whether the player is shown too little, too much or the wrong thing.
+import ./detective { Clue, Theory }
+import ./english
+import ./game { Game }
+import ./meaning { Statement, Verb }
+import ./page { Page }
+
+const praise: List<Text> = ["love", "admire", "welcome", "trust"]
+
+fn is_plain_praise(statement: Statement) -> Bool {
+  praise.has(english.verb_text(statement.verb)) and not statement.is_negated
+}
+
+// Reads a row such as `7* nodus tinomor tubil  The duke hates the poet.`
+pub fn read_example(line: Str) -> (Int, Clue)? {
+  (label, rest) = line.trim().cut(' ')
+  number = try label.trim_suffix("*").to_int()
+  (sentence, translation) = (try rest).trim().cut_text("  ")
+  said = english.read(try translation) catch _ { panic("a translation is in English") }
+  (number, Clue { sentence, translation: said, is_from_child: label.ends_with("*") })
+}
+
+type Player {
+  game: Game,
+  lines: List<Text> = [],  // the latest page
+  clues: List<Clue> = [],
+  knows_of_negation: Bool = false,
+  theories: List<Theory> = [],
+}
+
+fn Player.new(seed: Int) -> Player {
+  var player = Player { game: Game(seed) }
+  player.look_at(player.game.opening())
+  player
+}
+
+fn Player.text(self) -> Text { @lines.join(" ") }
+
+// Notes the new examples. One that's shown again has to be just as it was.
+fn Player.look_at(edit self, page: Page) {
+  @lines = page.lines
+  known = @clues.size
+  for (number, clue) in page.lines.filter_map(line => read_example(line)) {
+    if number == @clues.size + 1 { @clues.push(clue) }
+    expect @clues[number - 1] == clue
+    expect is_plain_praise(clue.translation) == not clue.is_from_child
+  }
+
+  if @text().contains("a verb may be negated") { @knows_of_negation = true }
+  if @clues.size > known { @theories = detective.theories(@clues, @knows_of_negation) }
+}
+
+fn Player.say(edit self, line: Str) -> Text {
+  @look_at(@game.respond(line))
+  @text()
+}
+
+// Returns the question that ends the page, from the words that introduce it.
+fn Player.question(self, introduction: Str) -> Text {
+  @text().cut_text(introduction).1 else panic("the questions come in their order")
+}
+
+fn quotation(text: Str, at: Int) -> Text {
+  text.split('"').get(2 * at + 1) else panic("the question has that many quotations")
+}
+
+// Returns the sentence's meaning, which has to be the only one that the examples allow.
+fn Player.decode(self, sentence: Str) -> Statement {
+  [meaning] = @theories[0].meanings(sentence) else panic("a sentence has one meaning")
+  expect @theories.all(theory => theory.meanings(sentence) == [meaning])
+  meaning
+}
+
+// Returns what the Queen asks for, with the latest verb or its opposite.
+fn Player.wanted_reply(self) -> Statement {
+  orders = @question("The Queen whispers,")
+  people = english.read("{quotation(orders, 1)} loves {quotation(orders, 2)}")
+  is_kind = orders.contains("kind verb")
+  expect is_kind != orders.contains("rude verb")
+  topics = Set.of(@clues.map(clue => clue.translation.verb.topic)).keys()
+  verb = Verb { topic: topics[topics.size - 1], is_kind }
+  Statement { ..people, verb, is_negated: orders.contains("negate it") }
+}
+
+fn Player.answer_remark(edit self) {
+  question = @question("turns to the Queen:")
+  truth = @decode(quotation(question, 0))
+  told = english.read(quotation(question, 1))
+  expect is_plain_praise(told) and told.verb.topic == truth.verb.topic
+  expect told.subject == truth.subject and told.object == truth.object
+  response = @say(english.write(truth))
+  expect response.starts_with(" Right.")
+  expect response.contains("the interpreter changed nothing") == (told == truth)
+}
+
+fn Player.answer_aside(edit self) {
+  sentence = quotation(@question("the ambassador mutters:"), 0)
+  for command in ["notes", "hint"] { expect @say(command).contains("\"{sentence}\"") }
+  expect @say(english.write(@decode(sentence))).starts_with(" Right.")
+}
+
+fn Player.reply(edit self) {
+  wanted = @wanted_reply()
+  sentence = @theories[0].say(wanted) else panic("the examples have every part of the reply")
+  expect @theories.all(theory => theory.say(wanted) == sentence)
+  response = @say(sentence)
+  expect response.starts_with(" Well said.") and response.contains("=  {english.write(wanted)}")
+}
+
+fn Player.play(edit self) {
+  for _ in 0..4 {
+    @answer_remark()
+    @answer_aside()
+    @reply()
+  }
+}
+
+test "the pages are enough to win, and the interpreter only ever praises" (seed: Int) {
+  var player = Player(seed)
+  player.play()
+  expect player.game.is_over()
+}
+
+test "the confession has just the examples that were flattered" {
+  var player = Player(each(0..10))
+  player.play()
+  var expected = ""
+  for at, clue in player.clues {
+    truth = player.decode(clue.sentence)
+    if truth != clue.translation { expected += " {at + 1} {english.write(truth)}" }
+  }
+
+  ending = player.question("what was really said:")
+  expect ending.cut_text("You write").0.words().list() == expected.words().list()
+}
