@@ -1,3 +1,6 @@
+import ./evidence { teaches }
+import ./meaning { Noun, Owner, Topic, Verb }
+import ./player { read_example }
 import ./puzzle
 import ./reply
 
@@ -43,4 +46,80 @@ test "many mistakes show only three pairs, but each names its own" {
 
 test "control codes aren't echoed" {
   expect not marked_reply("\u{1b}[2J nodor sulan").contains("\u{1b}")
+}
+
+test difference {
+  :roles         => "who is the subject and who is the object"
+  :noun(:goose)  => `the root for "goose"`
+  :topic(:faith) => `whether the root is "trust" or "suspect"`
+  :negation      => "negation"
+  :plural        => "the plural"
+  :owner(:my)    => `the part for "my"`
+  :owner(:your)  => `the part for "your"`
+  :ending_order  => "one of three endings, so they show their order"
+}
+
+test does {
+  :noun(:goose)                                 => `means "goose"`
+  :verb(Verb { topic: :faith, is_kind: true })  => `means "trust"`
+  :verb(Verb { topic: :faith, is_kind: false }) => `means "suspect"`
+  :role(:subject)                               => "marks the subject"
+  :role(:object)                                => "marks the object"
+  :plural                                       => "marks the plural"
+  :owner(:my)                                   => `means "my"`
+  :owner(:your)                                 => `means "your"`
+  :not_before                                   => "marks negation"
+  :not_after                                    => "marks negation"
+}
+
+test fault_text {
+  :wrong(:plural)       => "doesn't mark the plural"
+  :missing(:owner(:my)) => `missing: a part that means "my"`
+  :extra                => "doesn't belong here"
+  :misplaced_negation   => "marks negation, but isn't in its place"
+  :ending_order         => "has its parts in the wrong order"
+  :word_order           => "the words are in the wrong order"
+  :misread              => "you misread or overlooked this"
+  :imagined(:not_after) => "nothing here marks negation"
+}
+
+// Returns the parts of the sentence in a printed example.
+fn parts_in_row(language: Tongue, row: Str) -> List<Part> {
+  (_, clue) = read_example(row) else panic("the row is an example")
+  language.hear(clue.sentence).flat_map(word => word.filter_map(piece => piece.part))
+}
+
+// Returns the parts that are left over when those that both sentences have are crossed out.
+fn unshared(first: [Part], second: [Part]) -> List<Part> {
+  var left = copy first, added = List<Part>()
+  for part in second {
+    if left.find(part) is some(at) { _ = left.remove(at) } else { added.push(part) }
+  }
+
+  left + added
+}
+
+test "a pair's heading names what its two sentences differ in" (seed: Int) {
+  made = puzzle.generate(seed)
+  examples = made.audiences[3].examples
+  var lessons: List<Lesson> = [:roles, :negation, :plural, :ending_order]
+  lessons += Owner.all.map(owner => Lesson.owner(owner))
+  lessons += Topic.all.map(topic => Lesson.topic(topic))
+  lessons += Noun.all.map(noun => Lesson.noun(noun)).filter(lesson => teaches(examples, lesson))
+  for lesson in lessons {
+    var page = Page()
+    page.pair(made.tongue, examples, lesson)
+    ["", heading, first_row, second_row] = page.lines else panic("a pair is a heading and two rows")
+    first = parts_in_row(made.tongue, first_row)
+    second = parts_in_row(made.tongue, second_row)
+    expect match unshared(first, second) {
+      [] => first != second and heading.contains("who is the subject")
+      [:noun(a), :noun(b)] => [a, b].any(noun => heading.contains("root for \"{noun.singular}\""))
+      [:verb(a), :verb(b)] => [a, b].all(verb => heading.contains("\"{english.verb_text(verb)}\""))
+      [:not_before | :not_after] | [:not_before, :not_after] => heading.contains("negation")
+      [:plural] => heading.contains(if lesson is :plural { "the plural" } else { "three endings" })
+      [:owner(owner)] => heading.contains("\"{owner.name}\"")
+      else => false
+    }
+  }
 }
