@@ -23,6 +23,9 @@ pub data Pair { first: Size, second: Size }
 pub fn Example.translation(self) -> Statement {
   claim result.subject == @statement.subject and result.object == @statement.object
   claim if @speaker is :child { result == @statement } else { not result.is_unkind() }
+  claim if @speaker is :ambassador {
+    result.verb.topic == @statement.verb.topic and result.verb.is_kind and not result.is_negated
+  }
 
   match @speaker {
     :ambassador => @statement.flattered()
@@ -32,8 +35,31 @@ pub fn Example.translation(self) -> Statement {
 
 fn has_every_ending(phrase: Phrase) -> Bool { phrase.is_plural and phrase.owner is not none }
 
+spec fn phrase_uses(lesson: Lesson, phrase: Phrase) -> Bool {
+  match lesson {
+    :roles => true
+    :noun(noun) => phrase.noun == noun
+    :plural => phrase.is_plural
+    :owner(owner) => phrase.owner == owner
+    :ending_order => phrase.is_plural and phrase.owner is not none
+    :topic(_) | :negation => false
+  }
+}
+
+// Counts the places where the statement has the thing that the lesson is about.
+spec fn uses_of(lesson: Lesson, statement: Statement) -> Int {
+  match lesson {
+    :topic(topic) => one_if(statement.verb.topic == topic)
+    :negation => one_if(statement.is_negated)
+    else =>
+      one_if(phrase_uses(lesson, statement.subject)) + one_if(phrase_uses(lesson, statement.object))
+  }
+}
+
 // Returns all that the player has to know in order to say or to read the statement.
 pub fn lessons_in(statement: Statement) -> List<Lesson> {
+  claim every lesson: Lesson { result.has(lesson) == (uses_of(lesson, statement) > 0) }
+
   var lessons: List<Lesson> = [:topic(statement.verb.topic)]
   if statement.is_negated { lessons.push(:negation) }
   lessons.push(:roles)
@@ -107,8 +133,39 @@ spec fn differ_in_one_thing(lesson: Lesson, a: Statement, b: Statement) -> Bool 
   }
 }
 
+// What the statements differ in is the thing that the lesson names.
+spec fn differ_as_named(lesson: Lesson, a: Statement, b: Statement) -> Bool {
+  is_in_just_one = uses_of(lesson, a) != uses_of(lesson, b)
+  match lesson {
+    :roles => a.subject.noun != b.subject.noun
+    :topic(topic) =>
+      a.verb.topic == topic and b.verb.topic == topic and a.verb.is_kind != b.verb.is_kind
+    :noun(_) | :negation | :plural => is_in_just_one
+    // "My" against "your" wouldn't show where either ending begins.
+    :owner(_) => is_in_just_one and owner_count(a) != owner_count(b)
+    :ending_order => is_in_just_one and uses_of(:plural, a) != uses_of(:plural, b)
+  }
+}
+
+spec fn owner_count(statement: Statement) -> Int {
+  one_if(statement.subject.owner is not none) + one_if(statement.object.owner is not none)
+}
+
 pub fn isolates(lesson: Lesson, a: Example, b: Example) -> Bool {
-  claim if result { differ_in_one_thing(lesson, a.statement, b.statement) }
+  spec is_minimal_pair = differ_in_one_thing(lesson, a.statement, b.statement)
+    and differ_as_named(lesson, a.statement, b.statement)
+  claim if result { is_minimal_pair }
+
+  // Outside the opinion, the translations show the same difference, and no other.
+  claim if result and lesson is not :topic(_) | :negation {
+    differ_in_one_thing(lesson, a.translation(), b.translation())
+      and differ_as_named(lesson, a.translation(), b.translation())
+  }
+
+  // The player is told which of the two is the negated one.
+  claim if result and lesson is :negation {
+    a.translation().is_negated != b.translation().is_negated
+  }
 
   // The player is never left to take the interpreter's word for an opinion.
   claim if result and opinion_differences(a.statement, b.statement) > 0 {
@@ -123,6 +180,12 @@ pub fn find_pair(examples: [Example], lesson: Lesson) -> Pair? {
   claim if result is some(pair) {
     pair.first < pair.second < examples.size
       and isolates(lesson, examples[pair.first], examples[pair.second])
+  }
+
+  claim if result is none {
+    every second in 0..examples.size {
+      every first in 0..second { not isolates(lesson, examples[first], examples[second]) }
+    }
   }
 
   for second in 0..examples.size {
