@@ -1,11 +1,32 @@
 // An invented language: a grammar, and a spelling for each word part.
+part proofs/inventing
+
 import random
 import ./english
 import ./grammar { Grammar, Part }
 import ./meaning { Noun, Statement, all_verbs }
 
-// No two spellings begin with the same two letters, so a word splits into parts in only one way.
 pub type Tongue { pub readonly grammar: Grammar, spellings: Map<Part, Text> }
+  claim every part: Part { @spellings.has(part) }
+  claim are_distinctive(@spellings)
+
+spec fn is_letters(text: [u8]) -> Bool {
+  every letter in text { 'a' <= letter <= 'z' }
+}
+
+spec fn is_spelling(text: [u8]) -> Bool { text.size >= 2 and is_letters(text) }
+
+spec fn begin_alike(a: [u8], b: [u8]) -> Bool {
+  a.size >= 2 and b.size >= 2 and a[0] == b[0] and a[1] == b[1]
+}
+
+// No two spellings begin with the same two letters, so a word splits into parts in only one way.
+spec fn are_distinctive(spellings: Map<Part, Text>) -> Bool {
+  every part, spelling in spellings {
+    is_spelling(spelling)
+      and every other, text in spellings { other == part or not begin_alike(spelling, text) }
+  }
+}
 
 // A stretch of a typed word, and the part that it spells, if it spells one.
 pub data Piece { text: Text, part: Part? }
@@ -24,9 +45,10 @@ const shortest_root = 3
 // A root doesn't begin with one of these, which would make a rude or misleading English word.
 const unwanted_openings: List<Text> = ["dik", "kum", "naz", "not", "sem", "ret"]
 
-fn pick(edit rng: random.Rng, letters: [Text]) -> Text { letters[rng.below(letters.size)] }
+const all_consonants: List<Text> = ["b", "d", "k", "l", "m", "n", "r", "s", "t", "v", "z"]
+const all_vowels: List<Text> = ["a", "e", "i", "o", "u"]
 
-fn letters_of(text: Str) -> List<Text> { text.char_list().map(letter => "{letter}") }
+fn pick(edit rng: random.Rng, letters: [Text]) -> Text { letters[rng.below(letters.size)] }
 
 // Extends a syllable such as "ka" to a root such as "kal" or "kalon". A root repeats no consonant,
 // and doesn't look as if it had an ending already.
@@ -38,6 +60,9 @@ fn invent_root(
   vowels: [Text],
   ending_spellings: [Text],
 ) -> Text {
+  proved require is_spelling(syllable), are_consonants(consonants), are_vowels(vowels)
+  claim is_spelling(result) and begin_alike(result, syllable)
+
   loop {
     var root = "{syllable}{pick(edit rng, consonants)}"
     if is_long { root += pick(edit rng, vowels) + pick(edit rng, consonants) }
@@ -48,26 +73,80 @@ fn invent_root(
   }
 }
 
-pub fn invent(edit rng: random.Rng) -> Tongue {
-  // Each language leaves out some letters, which gives it a sound of its own.
-  consonants = rng.sample(letters_of("bdklmnrstvz"), 8)
-  vowels = rng.sample(letters_of("aeiou"), 4)
+// Each ending has a consonant of its own, so that endings are easy to tell apart. They take turns
+// with the vowels, since if they all had the same one, `invent_root` could be left with no choice.
+fn spell_endings(consonants: [Text], vowels: [Text]) -> Map<Part, Text> {
+  proved require are_consonants(consonants), are_vowels(vowels)
+  claim are_distinctive(result)
+  claim every ending in endings { result.has(ending) }
+  claim every _, spelling in result { starts_with_vowel(spelling) }
 
-  // Each ending has a consonant of its own, so that endings are easy to tell apart. They take turns
-  // with the vowels, since if they all had the same one, `invent_root` could be left with no
-  // choice.
   var spellings = Map<Part, Text>()
   for at, ending in endings {
+    invariant are_distinctive(spellings)
+    invariant every done in 0..at { spellings.has(endings[done]) }
+    invariant every _, spelling in spellings {
+      starts_with_vowel(spelling)
+        and every later in at..consonants.size { spelling[1] != consonants[later][0] }
+    }
+
     spellings[ending] = vowels[at % vowels.size] + consonants[at]
   }
 
+  spellings
+}
+
+fn shuffled_syllables(edit rng: random.Rng, consonants: [Text], vowels: [Text]) -> List<Text> {
+  proved require are_consonants(consonants), are_vowels(vowels)
+  claim are_syllables(result)
+
+  var syllables = List<Text>()
+  for at, consonant in consonants {
+    invariant are_syllables(syllables)
+    invariant every syllable in syllables {
+      every later in at..consonants.size { syllable[0] != consonants[later][0] }
+    }
+
+    row = vowels.map(vowel => consonant + vowel)
+    prove every i in 0..row.size {
+      row[i].size == 2 and row[i][0] == consonant[0] and row[i][1] == vowels[i][0]
+    }
+
+    prove are_syllables(row)
+    syllables.append(row)
+  }
+
+  rng.shuffle(edit syllables)
+  syllables
+}
+
+fn all_roots() -> List<Part> {
+  claim every part: Part {
+    if part.is_root() { result.has(part) }
+  }
+
+  Noun.all.map(noun => Part.noun(noun)) + all_verbs().map(verb => Part.verb(verb))
+}
+
+pub fn invent(edit rng: random.Rng) -> Tongue {
+  // Each language leaves out some letters, which gives it a sound of its own.
+  consonants = rng.sample(all_consonants, 8)
+  vowels = rng.sample(all_vowels, 4)
+
+  var spellings = spell_endings(consonants, vowels)
   ending_spellings = spellings.values()
 
-  var syllables = consonants.flat_map(consonant => vowels.map(vowel => consonant + vowel))
-  rng.shuffle(edit syllables)
+  syllables = shuffled_syllables(edit rng, consonants, vowels)
   spellings[:not_before] = syllables[0]
-  roots = Noun.all.map(noun => Part.noun(noun)) + all_verbs().map(verb => Part.verb(verb))
+  roots = all_roots()
   for at, root in roots {
+    invariant are_distinctive(spellings)
+    invariant every part: Part { part.is_root() or spellings.has(part) }
+    invariant every done in 0..at { spellings.has(roots[done]) }
+    invariant every _, spelling in spellings {
+      every later in at + 1..syllables.size { not begin_alike(spelling, syllables[later]) }
+    }
+
     // Nouns take up to three endings, so most of them are short.
     is_long = rng.below(4) < if root is :noun(_) { 1 } else { 3 }
     spellings[root] =
