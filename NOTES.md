@@ -22,6 +22,8 @@
 - Word order is part of the grammar, so a reply in another order is wrong even if its endings are right.
 - Capitals, punctuation around words, and hyphens in a reply are ignored. In English, "the" and
   agreement are optional, and where the interpreter has spoken, the opinion alone is enough.
+- In a few tongues "notes" is a word. When a reply is due, a whole sentence that begins with it is
+  the reply, and any other line that begins with it is the command.
 - "My" and "your" are translated as they're spoken, and don't change with the speaker.
 - Where the mistake is a part that shouldn't be there, and it's nonsense or hasn't been heard yet, no
   pair can isolate it. The player is shown a pair for that word's root, role or negation instead.

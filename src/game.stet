@@ -24,7 +24,6 @@ pub type Game {
   has_quit: Bool = false,
 }
 
-// No sentence in either language can be mistaken for one of these.
 type Command = notes(Text) | hint | skip | help | quit
 
 const command_help: List<Text> = [
@@ -264,13 +263,18 @@ fn Game.obey(edit self, edit page: Page, command: Command) {
   }
 }
 
+// In a few tongues "notes" is a word, and a reply may begin with it.
+fn Game.is_reply(self, line: Str) -> Bool {
+  @question() is :reply and @puzzle.tongue.understand(line) is not none
+}
+
 pub fn Game.respond(edit self, line: Str) -> Page {
   require not @is_over()
 
   var page = Page()
   if line.is_blank() {
     @ask_again(edit page)
-  } else if read_command(line) is some(command) {
+  } else if read_command(line) is some(command) and not @is_reply(line) {
     @obey(edit page, command)
   } else if @question() is :reply {
     @check_reply(edit page, line)

@@ -101,3 +101,13 @@ test "a reply in English isn't counted as a mistake" {
   expect game.say("The cook loves the duke.").contains("Say it in his tongue.")
   expect game.finished == 2 and not game.has_slipped
 }
+
+// Here "no-tes" means "does not admire".
+test "a reply that begins with the word notes isn't taken for the command" {
+  var game = Game { ..Game(196538), finished: 5 }
+  expect game.say("notes").contains("Your notes.")
+  expect game.say("notes nesut").contains("Your notes.")
+  expect game.say("notes sirut nesev")
+    .contains("You said: \"The judge does not admire the tailor.\"")
+  expect game.say("notes nesut sirev").contains("Well said.")
+}
