@@ -1,4 +1,5 @@
 // Writes statements in English, and reads the player's translations.
+import unicode
 import ./meaning { Noun, Owner, Phrase, Statement, Verb, all_verbs }
 
 pub fn verb_text(verb: Verb) -> Str {
@@ -26,11 +27,20 @@ pub fn write(statement: Statement) -> Text {
   "{opening} {opinion_text(statement)} {phrase_text(statement.object)}."
 }
 
-const punctuation = ascii_set(".,!?\"")
+// A proof can't see into Unicode's tables, so this names the letters of the tongues itself.
+fn is_punctuation(char: Char) -> Bool {
+  char is not 'a'..='z' and unicode.is_punctuation_or_symbol(char)
+}
+
+fn bare(word: Str) -> Text {
+  claim if every letter in word.bytes { 'a' <= letter <= 'z' } { result == word }
+
+  unicode.trim_where(word, is_punctuation).lower_ascii()
+}
 
 // Returns a typed line's words, in lower case and without the punctuation around them.
 pub fn words_of(line: Str) -> List<Text> {
-  line.words().map(word => word.trim_chars(punctuation).lower_ascii()).filter(word => word != "")
+  line.words().map(word => bare(word)).filter(word => word != "")
 }
 
 pub type Unreadable = no_verb | not_a_phrase(Text)

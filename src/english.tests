@@ -26,7 +26,8 @@ test "reads back what it writes" (statement: Statement) {
 }
 
 test "forgives casual English" {
-  expect read(each("cook love pie", "  \"A COOK does love the pie!\" ")) == cook_loves_pie
+  expect read(each("cook love pie", "  \"A COOK does love the pie!\" ", "‘cook loves pie’;"))
+    == cook_loves_pie
   expect read(each("cook not love pie", "the cook doesn't love the pie", "cook don’t loves pie"))
     == Statement { ..cook_loves_pie, is_negated: true }
 }

@@ -56,3 +56,11 @@ test "the parts around a misspelling are still found" (seed: Int) {
   expect hyphenated(tongue, "{cook}é{plural}") == "{cook}-(é)-{plural}"
   expect hyphenated(tongue, "xy{hate}") == "(xy)-{hate}"
 }
+
+test "any punctuation around the words is ignored, but not inside them" {
+  tongue = tongue_of(1)
+  (opening, closing) = each(("'", "'"), ("“", "”"), ("(", ");"), ("«", "»…"), ("*", ":"))
+  said = tongue.understand("situs nodor sulan") else panic("that's a sentence")
+  expect tongue.understand("{opening}situs nodor{closing} sulan {closing}") == said
+  expect tongue.understand("sit{opening}us nodor sulan") is none
+}
