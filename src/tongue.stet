@@ -1,9 +1,9 @@
 // An invented language: a grammar, and a spelling for each word part.
-part proofs/inventing
+part proofs/inventing, proofs/splitting
 
 import random
 import ./english
-import ./grammar { Grammar, Part }
+import ./grammar { Grammar, Part, Word }
 import ./meaning { Noun, Statement, all_verbs }
 
 pub type Tongue { pub readonly grammar: Grammar, spellings: Map<Part, Text> }
@@ -157,7 +157,20 @@ pub fn invent(edit rng: random.Rng) -> Tongue {
 }
 
 pub fn Tongue.spelling(self, part: Part) -> Str {
+  claim never panics
+
   @spellings.get(part) else panic("every part is given a spelling")
+}
+
+// The parts' spellings, one after another.
+pub spec fn Tongue.spelled(self, parts: [Part]) -> [u8] {
+  first = parts.first() else return []
+  @spelling(first).bytes + @spelled(parts[1..])
+}
+
+// The texts are these words, letter for letter.
+pub spec fn Tongue.spells(self, words: [Word], texts: [Text]) -> Bool {
+  texts.size == words.size and every at in 0..words.size { texts[at] == @spelled(words[at]) }
 }
 
 // Returns the sentence, with `joint` between the parts of each word.
@@ -166,6 +179,14 @@ pub fn Tongue.speak(self, statement: Statement, joint: Str = "") -> Text {
 }
 
 fn Tongue.first_piece(self, text: Str) -> Piece? {
+  claim if result is some(piece) {
+    piece.part is some(part) and piece.text == @spelling(part) and text.starts_with(piece.text)
+  }
+
+  claim every part: Part {
+    if text.starts_with(@spelling(part)) { result is some(piece) and piece.part == part }
+  }
+
   for part, spelling in @spellings {
     if text.starts_with(spelling) { return Piece { text: spelling, part } }
   }
@@ -176,6 +197,10 @@ fn Tongue.first_piece(self, text: Str) -> Piece? {
 // Finds a part at the end of misspelled text. So as not to find one in the misspelling itself, it
 // leaves room for a root before an ending, and for a prefix before a verb.
 fn Tongue.last_piece(self, text: Str, has_root: Bool) -> Piece? {
+  claim if result is some(piece) {
+    piece.part is some(part) and piece.text == @spelling(part) and text.ends_with(piece.text)
+  }
+
   for part, spelling in @spellings {
     before = text.strip_suffix(spelling) else continue
     fits = if endings.has(part) {
@@ -194,16 +219,49 @@ fn has_root(pieces: [Piece]) -> Bool {
   pieces.any(piece => piece.part is some(part) and part.is_root())
 }
 
+fn is_known(pieces: [Piece]) -> Bool { pieces.all(piece => piece.part is not none) }
+
+fn parts_of(pieces: [Piece]) -> Word {
+  claim if is_known(pieces) { are_pieces_of(pieces, result) }
+
+  pieces.filter_map(piece => piece.part)
+}
+
+spec fn are_pieces_of(pieces: [Piece], parts: [Part]) -> Bool {
+  pieces.size == parts.size and every at in 0..parts.size { pieces[at].part == parts[at] }
+}
+
 // Splits a word into its parts. Whatever can't be read from either end is one unknown piece.
 fn Tongue.split(self, word: Str) -> List<Piece> {
+  claim if is_known(result) {
+    word == @spelled(parts_of(result))
+  } else {
+    every parts: Word { word != @spelled(parts) }
+  }
+
   var front = List<Piece>(), back = List<Piece>(), rest = word
+  spec var found: [Part] = []
   while @first_piece(rest) is some(piece) {
+    invariant are_pieces_of(front, found) and word == @spelled(found) + rest
+
+    spec part = piece.part else Part.plural
+    proof spelling_one_more(self, found, part)
+    spec found = found + [part]
     rest = rest[piece.text.size..]
     front.push(piece)
   }
 
+  prove every parts: Word { rest.is_empty() or word != @spelled(parts) } by {
+    no_other_split(self, found, rest, parts)
+  }
+
+  spec is_all_read = rest.is_empty()
+
   var is_root_found = has_root(front)
   while @last_piece(rest, is_root_found) is some(piece) {
+    invariant @begins_with_no_part(rest)
+    invariant rest.is_empty() == is_all_read and (back.is_empty() or not is_all_read)
+
     rest = rest[..rest.size - piece.text.size]
     is_root_found = is_root_found or has_root([piece])
     back.push(piece)
@@ -214,16 +272,43 @@ fn Tongue.split(self, word: Str) -> List<Piece> {
 }
 
 // Returns a typed line's words. The player may put hyphens between the parts.
-fn typed_words(line: Str) -> List<Text> { english.words_of(line.replace("-", "")) }
+pub fn typed_words(line: Str) -> List<Text> { english.words_of(line.replace("-", "")) }
 
 // Splits each word of a typed line into pieces.
 pub fn Tongue.hear(self, line: Str) -> List<List<Piece>> {
   typed_words(line).map(word => @split(word))
 }
 
+// Returns the parts of each typed word, or none if some of the line isn't a part.
+fn Tongue.words_in(self, line: Str) -> List<Word>? {
+  claim every words: List<Word> { (result == words) == @spells(words, typed_words(line)) }
+
+  heard = @hear(line)
+  spec texts = typed_words(line)
+  prove heard.size == texts.size and every at in 0..texts.size { heard[at] == @split(texts[at]) }
+  if not heard.all(word => is_known(word)) { return none }
+  found = heard.map(word => parts_of(word))
+  prove @spells(found, texts)
+  prove every words: List<Word> {
+    if @spells(words, texts) { words == found }
+  } by {
+    one_reading(self, words, found, texts)
+  }
+
+  found
+}
+
 // Returns what a typed line means, or none if it isn't a sentence of this language.
 pub fn Tongue.understand(self, line: Str) -> Statement? {
-  heard = @hear(line)
-  if heard.any(word => word.any(piece => piece.part is none)) { return none }
-  @grammar.meaning(heard.map(word => word.filter_map(piece => piece.part)))
+  // Each sentence is understood as it was meant, and no other words are taken for it.
+  claim every statement: Statement {
+    (result == statement) == @spells(@grammar.words(statement), typed_words(line))
+  }
+
+  words = try @words_in(line)
+  prove every statement: Statement { @grammar.meaning(@grammar.words(statement)) == statement } by {
+    grammar.sentences_are_understood(@grammar, statement)
+  }
+
+  @grammar.meaning(words)
 }
