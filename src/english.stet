@@ -32,15 +32,24 @@ fn is_punctuation(char: Char) -> Bool {
   char is not 'a'..='z' and unicode.is_punctuation_or_symbol(char)
 }
 
+pub spec fn is_letters(text: [u8]) -> Bool {
+  every letter in text { 'a' <= letter <= 'z' }
+}
+
 fn bare(word: Str) -> Text {
-  claim if every letter in word.bytes { 'a' <= letter <= 'z' } { result == word }
+  claim if is_letters(word) { result == word }
 
   unicode.trim_where(word, is_punctuation).lower_ascii()
 }
 
 // Returns a typed line's words, in lower case and without the punctuation around them.
 pub fn words_of(line: Str) -> List<Text> {
-  line.words().map(word => bare(word)).filter(word => word != "")
+  spec is_plain = every word in line.word_list() { word.size > 0 and is_letters(word) }
+  claim if is_plain { result == line.word_list() }
+
+  words = line.words().map(word => bare(word))
+  prove if is_plain { words == line.word_list() }
+  words.filter(word => word != "")
 }
 
 pub type Unreadable = no_verb | not_a_phrase(Text)

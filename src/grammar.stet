@@ -88,6 +88,8 @@ pub fn Grammar.slot_words(self, statement: Statement, slot: Slot) -> List<Word> 
 }
 
 pub fn Grammar.words(self, statement: Statement) -> List<Word> {
+  claim every word in result { not word.is_empty() }
+
   [first, second, third] = @word_order.slots
   @slot_words(statement, first) + @slot_words(statement, second) + @slot_words(statement, third)
 }

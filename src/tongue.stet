@@ -1,5 +1,5 @@
 // An invented language: a grammar, and a spelling for each word part.
-part proofs/inventing, proofs/splitting
+part proofs/inventing, proofs/speaking, proofs/splitting
 
 import random
 import ./english
@@ -10,11 +10,7 @@ pub type Tongue { pub readonly grammar: Grammar, spellings: Map<Part, Text> }
   claim every part: Part { @spellings.has(part) }
   claim are_distinctive(@spellings)
 
-spec fn is_letters(text: [u8]) -> Bool {
-  every letter in text { 'a' <= letter <= 'z' }
-}
-
-spec fn is_spelling(text: [u8]) -> Bool { text.size >= 2 and is_letters(text) }
+spec fn is_spelling(text: [u8]) -> Bool { text.size >= 2 and english.is_letters(text) }
 
 spec fn begin_alike(a: [u8], b: [u8]) -> Bool {
   a.size >= 2 and b.size >= 2 and a[0] == b[0] and a[1] == b[1]
@@ -173,9 +169,28 @@ pub spec fn Tongue.spells(self, words: [Word], texts: [Text]) -> Bool {
   texts.size == words.size and every at in 0..words.size { texts[at] == @spelled(words[at]) }
 }
 
+fn Tongue.write_word(self, word: [Part], joint: Str) -> Text {
+  claim if joint is "" | "-" { unhyphenated(result) == @spelled(word) }
+  claim if joint == "" { result == @spelled(word) }
+
+  texts = word.map(part => @spelling(part))
+  proof parts_are_joined(self, word, texts, joint)
+  texts.join(joint)
+}
+
+fn Tongue.write(self, words: [Word], joint: Str) -> Text {
+  spec plain = words.map(word => @spelled(word)).join(" ")
+  claim if joint is "" | "-" { unhyphenated(result) == plain }
+  claim if joint == "" { result == plain }
+
+  texts = words.map(word => @write_word(word, joint))
+  proof words_are_joined(texts, words.map(word => @spelled(word)))
+  texts.join(" ")
+}
+
 // Returns the sentence, with `joint` between the parts of each word.
 pub fn Tongue.speak(self, statement: Statement, joint: Str = "") -> Text {
-  @grammar.words(statement).map(word => word.map(part => @spelling(part)).join(joint)).join(" ")
+  @write(@grammar.words(statement), joint)
 }
 
 fn Tongue.first_piece(self, text: Str) -> Piece? {
@@ -311,4 +326,23 @@ pub fn Tongue.understand(self, line: Str) -> Statement? {
   }
 
   @grammar.meaning(words)
+}
+
+// Whatever the ambassador says can be typed back, with or without hyphens, and means the same.
+pub proof fn speech_is_understood(tongue: Tongue, statement: Statement, joint: Str) {
+  require joint is "" | "-"
+  claim tongue.understand(tongue.speak(statement, joint)) == statement
+
+  words_are_typed(tongue, tongue.grammar.words(statement), tongue.speak(statement, joint))
+}
+
+// A line means something only if its words are just those that the ambassador would use.
+pub proof fn only_speech_is_understood(tongue: Tongue, statement: Statement, line: Str) {
+  require tongue.understand(line) == statement
+  claim typed_words(line).join(" ") == tongue.speak(statement)
+
+  words_are_joined(
+    typed_words(line),
+    tongue.grammar.words(statement).map(word => tongue.spelled(word)),
+  )
 }
