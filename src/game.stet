@@ -24,7 +24,7 @@ pub type Game {
   has_quit: Bool = false,
 }
 
-type Command = notes(Text) | hint | skip | help | quit
+type Command = repeat | notes(Text) | hint | skip | help | quit
 
 const command_help: List<Text> = [
   "notes        list every example so far",
@@ -36,6 +36,7 @@ const command_help: List<Text> = [
 ]
 
 fn read_command(line: Str) -> Command? {
+  if line.is_blank() { return :repeat }
   words = english.words_of(line)
   match words {
     ["notes", ..] => :notes(words[1..].join(" "))
@@ -239,6 +240,7 @@ fn Game.show_hint(edit self, edit page: Page) {
 
 fn Game.obey(edit self, edit page: Page, command: Command) {
   match command {
+    :repeat => @ask_again(edit page)
     :notes(search) => {
       @show_notes(edit page, search)
       @ask_again(edit page)
@@ -268,13 +270,36 @@ fn Game.is_reply(self, line: Str) -> Bool {
   @question() is :reply and @puzzle.tongue.understand(line) is not none
 }
 
+// Each audience has a translated remark, an aside and a reply, in that order.
+spec fn Game.is_answered_by(self, line: Str) -> Bool {
+  audience = @puzzle.audiences.get(@finished / 3) else return false
+  if @finished % 3 == 2 {
+    return @puzzle.tongue.understand(line) is some(said) and audience.brief.is_met_by(said)
+  }
+
+  if read_command(line) is not none { return false }
+  if @finished % 3 == 0 {
+    english.read(line, audience.remark.flattered()) returns guess and guess == audience.remark
+  } else {
+    english.read(line) returns guess and guess == audience.aside
+  }
+}
+
 pub fn Game.respond(edit self, line: Str) -> Page {
   require not @is_over()
 
+  // A right answer always leads to the next question, and apart from a skip, nothing else does.
+  claim if (old self).is_answered_by(line) {
+    @finished == old @finished + 1
+  } else {
+    @finished == old @finished or read_command(line) is some(:skip)
+  }
+
+  // The language and the answers don't change during a game.
+  claim identical(@puzzle, old @puzzle)
+
   var page = Page()
-  if line.is_blank() {
-    @ask_again(edit page)
-  } else if read_command(line) is some(command) and not @is_reply(line) {
+  if read_command(line) is some(command) and not @is_reply(line) {
     @obey(edit page, command)
   } else if @question() is :reply {
     @check_reply(edit page, line)

@@ -111,3 +111,10 @@ test "a reply that begins with the word notes isn't taken for the command" {
     .contains("You said: \"The judge does not admire the tailor.\"")
   expect game.say("notes nesut sirev").contains("Well said.")
 }
+
+test "a blank line repeats the question, and costs nothing" {
+  var game = Game { ..Game(1), finished: each(0..3) }
+  question = ["does \"situs tinomor tubil\"", "does \"tinomus sitor sulan\"", "The Queen whispers"]
+  expect game.say(each("", " \t")).contains(question[game.finished])
+  expect not game.has_slipped
+}

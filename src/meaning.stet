@@ -92,6 +92,9 @@ pub fn Brief.is_met_by(self, statement: Statement) -> Bool {
   // An insult never passes for a compliment, nor a compliment for an insult.
   claim if result { statement.is_unkind() == (@tone is :snub | :insult) }
 
+  // Nor does "does not love" pass for "hates", or "does not hate" for "loves".
+  claim if result { statement.is_negated == (@tone is :snub | :faint_praise) }
+
   statement.subject == @subject
     and statement.object == @object
     and statement.verb.is_kind == @tone.has_kind_verb
