@@ -118,3 +118,14 @@ test "a blank line repeats the question, and costs nothing" {
   expect game.say(each("", " \t")).contains(question[game.finished])
   expect not game.has_slipped
 }
+
+test "a wrong translation is marked against his sentence, and not the guess" {
+  var game = Game(1)
+  expect game.respond("the cook loves the duke").lines[2..7] == [
+    `  ok  sit    means "cook"`,
+    "  ok  us     marks the subject",
+    "  XX  tinom  you misread or overlooked this (compare 1 and 2)",
+    "  ok  or     marks the object",
+    "  XX  tubil  you misread or overlooked this (compare 1 and 7)",
+  ]
+}

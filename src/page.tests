@@ -123,3 +123,18 @@ test "a pair's heading names what its two sentences differ in" (seed: Int) {
     }
   }
 }
+
+test "the pair for a part has that part in just one sentence" (seed: Int) {
+  made = puzzle.generate(seed)
+  examples = made.audiences[3].examples
+  heard = examples.flat_map(example => made.tongue.grammar.words(example.statement).flatten())
+  for part in Set.of(heard) {
+    var page = Page()
+    page.pair(made.tongue, examples, marks.lesson_of(part))
+    differences =
+      unshared(parts_in_row(made.tongue, page.lines[2]), parts_in_row(made.tongue, page.lines[3]))
+
+    // Every sentence has both roles, so their pair only moves them to the other noun.
+    expect if part is :role(_) { differences.is_empty() } else { differences.has(part) }
+  }
+}

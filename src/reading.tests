@@ -1,6 +1,7 @@
 import ./english
 import ./evidence { teaches }
 import ./marks { Fault, lessons_to_review, mistakes_in }
+import ./meaning { Owner, Phrase }
 import ./puzzle { Stage }
 
 // Marks a guess in the last audience, when all of the grammar has been taught.
@@ -42,4 +43,73 @@ test "every wrong translation has a mistake, and every mistake has a pair" (
   lessons = lessons_to_review(mark(made.tongue, audience.examples, truth, near))
   expect lessons.is_empty() == (near == truth)
   expect lessons.all(lesson => teaches(audience.examples, lesson))
+}
+
+// Returns each way to say the phrase's noun or the other one.
+fn phrases_near(phrase: Phrase, other: Phrase) -> List<Phrase> {
+  owners: List<Owner?> = [none, :my, :your]
+  [phrase.noun, other.noun]
+    .flat_map(noun => owners.map(owner => Phrase { noun, owner }))
+    .flat_map(singular => [singular, Phrase { ..singular, is_plural: true }])
+}
+
+// A model of what the player got wrong, which compares meanings and knows nothing of word parts.
+fn misunderstood(truth: Statement, guess: Statement) -> Set<Lesson> {
+  var lessons = Set<Lesson>()
+  if guess.verb != truth.verb { lessons.add(:topic(truth.verb.topic)) }
+  if guess.is_negated != truth.is_negated { lessons.add(:negation) }
+  var compared = [(truth.subject, guess.subject), (truth.object, guess.object)]
+  if (guess.object.noun, guess.subject.noun) == (truth.subject.noun, truth.object.noun) {
+    lessons.add(:roles)
+    compared = [(truth.subject, guess.object), (truth.object, guess.subject)]
+  }
+
+  for (said, guessed) in compared {
+    if guessed.noun != said.noun { lessons.add(:noun(said.noun)) }
+    if guessed.is_plural != said.is_plural { lessons.add(:plural) }
+    if guessed.owner != said.owner and (said.owner else guessed.owner) is some(owner) {
+      lessons.add(:owner(owner))
+    }
+  }
+
+  lessons
+}
+
+test "every near guess is marked part by part, for just what it got wrong" {
+  made = puzzle.generate(each(0..4))
+  truth = english.read(each("your cooks do not trust the pie", "the duke dreads my geese"))
+  parts = made.tongue.grammar.words(truth).flatten()
+  verb = each(truth.verb, truth.verb.opposite(), meaning.Verb { ..truth.verb, topic: :esteem })
+  is_negated = each(false, true)
+  for subject in phrases_near(truth.subject, truth.object) {
+    for object in phrases_near(truth.object, truth.subject) {
+      guess = Statement { subject, verb, is_negated, object }
+      marked = mark(made.tongue, made.audiences[3].examples, truth, guess)
+      expect Set.of(lessons_to_review(marked)) == misunderstood(truth, guess)
+
+      spoken = marked.filter(row => row.verdict is not :mistake(:imagined(_), _))
+      expect spoken.size == parts.size
+      for at, part in parts {
+        expect spoken[at].text == made.tongue.spelling(part)
+        expect spoken[at].verdict == :right(part)
+          or spoken[at].verdict == :mistake(:misread, lesson_of(part))
+      }
+    }
+  }
+}
+
+test "imagining what hasn't been taught points to the root of that word" {
+  made = puzzle.generate(1)
+  (guess, lesson) = each(
+    ("cooks hate poet", Lesson.noun(:cook)),
+    ("cook hates my poet", Lesson.noun(:poet)),
+    ("cook does not hate poet", Lesson.topic(:affection)),
+  )
+  marked = mark(
+    made.tongue,
+    made.audiences[0].examples,
+    english.read("cook hates poet"),
+    english.read(guess),
+  )
+  expect lessons_to_review(marked) == [lesson]
 }
