@@ -145,6 +145,38 @@ fn Setting.expect_help(self, judgment: Judgment) {
   expect lessons.all(lesson => teaches(@audience.examples, lesson))
 }
 
+// Each typed piece is marked, in order, and what the mark says of it is so.
+fn Setting.expect_true_marks(self, words: [Word]) {
+  :rejected(_, marked) = @judge_words(words) else return
+  typed = words.flatten()
+  about_parts = marked.filter(
+    mark => mark.verdict is not :mistake(:missing(_) | :ending_order | :word_order, _)
+  )
+  expect about_parts.size == typed.size
+  for at, part in typed {
+    expect about_parts[at].text == @language.spelling(part)
+    expect match about_parts[at].verdict {
+      :right(named) => named == part
+      :mistake(:wrong(wanted), lesson) => wanted != part and lesson == lesson_of(wanted)
+      :mistake(:misplaced_negation, lesson) => part.is_negation() and lesson is :negation
+      :mistake(fault, _) => fault is :extra
+    }
+  }
+
+  // All the parts that the marks approve of or ask for belong to one right reply.
+  approved = marked.filter_map(mark => match mark.verdict {
+    :right(part) | :mistake(:wrong(part) | :missing(part), _) => part
+    else => none
+  })
+
+  expect Topic.all.any(topic => {
+    right = @language.grammar.words(@audience.brief.on_topic(topic)).flatten()
+    approved.all(
+      part => approved.count(other => other == part) <= right.count(other => other == part)
+    )
+  })
+}
+
 test "every rejected reply has a mistake, and every mistake has a pair" (
   seed: Int,
   stage: Stage,
@@ -170,6 +202,7 @@ test "every rejected reply has a mistake, and every mistake has a pair" (
     }
 
     setting.expect_help(setting.judge_words(words))
+    setting.expect_true_marks(words)
   }
 }
 
@@ -190,4 +223,93 @@ test "a stray verb that hasn't been heard yet still leads to a pair" {
   setting = setting_of(0, :banquet)
   stray: Word = [:noun(:cook), :verb(meaning.Verb { topic: :faith, is_kind: true })]
   setting.expect_help(setting.judge_words([stray] + setting.right_words()))
+}
+
+test "a marker of negation is misplaced anywhere but in its own place" {
+  setting = setting_of(each(0..30), :banquet)
+  right = setting.right_words()
+  for marker in right.flatten().filter(part => part.is_negation()) {
+    others =
+      right.map(word => word.filter(part => part != marker)).filter(word => not word.is_empty())
+    var attempts = List<List<Word>>()
+    for at in 0..=others.size {
+      var apart = copy others
+      apart.insert(at, [marker])
+      attempts.push(apart)
+    }
+
+    for at, word in others {
+      for place in 0..=word.size {
+        var inside = copy others
+        inside[at].insert(place, marker)
+        attempts.push(inside)
+      }
+    }
+
+    expected = Mark {
+      text: setting.language.spelling(marker),
+      verdict: :mistake(:misplaced_negation, :negation),
+    }
+
+    for words in attempts.filter(words => words != right) {
+      expect setting.judge_words(words) is :rejected(_, marked) and marked.has(expected)
+    }
+  }
+}
+
+test "negation isn't blamed for a verb that's left out" (seed: Int) {
+  setting = setting_of(seed, :banquet)
+  words = setting.right_words().map(word => word.filter(part => part is not :verb(_)))
+  expect mistakes(setting.judge_words(words)) is [(:missing(:verb(_)), _)]
+  setting.expect_true_marks(words)
+}
+
+test "a noun's parts out of order point to a pair that has those endings" (seed: Int) {
+  setting = setting_of(seed, each(Stage.all))
+  for at, word in setting.right_words() {
+    if word[0] is not :noun(_) { continue }
+    var words = setting.right_words()
+    words[at].swap(word.size - 2, word.size - 1)
+    [(:ending_order, lesson)] = mistakes(setting.judge_words(words)) else panic("it's one mistake")
+    examples = setting.audience.examples
+    pair = evidence.find_pair(examples, lesson) else panic("the lesson has a pair")
+    shown = [pair.first, pair.second].flat_map(
+      position => setting.language.grammar.words(examples[position].statement)
+    )
+    expect shown.any(other => shape_of(other) == shape_of(word))
+    expect (lesson is :roles) == (word.size == 2)
+  }
+}
+
+fn shape_of(word: [Part]) -> List<Str> {
+  word.map(part => match part {
+    :noun(_) => "noun"
+    :role(_) => "role"
+    :plural => "number"
+    :owner(_) => "owner"
+    :verb(_) | :not_before | :not_after => "verb"
+  })
+}
+
+test "a doubled ending is one too many" (seed: Int, stage: Stage, role: meaning.Role) {
+  setting = setting_of(seed, stage)
+  words = setting.right_words()
+    .map(word => if word.has(:role(role)) { word + [:role(role)] } else { word })
+  expect mistakes(setting.judge_words(words)) == [(:extra, :roles)]
+}
+
+// The right replies are "situs nodor sulan" at the gate, and "tinomus bomunor sulan on" at the
+// banquet.
+test "an extra part with no pair of its own points to a pair for its word" {
+  (stage, line, lesson) = each(
+    (Stage.gate, "situsx nodor sulan", Lesson.roles),
+    (Stage.gate, "situs nodorab sulan", Lesson.roles),
+    (Stage.gate, "situs nodor sulanx", Lesson.topic(:affection)),
+    (Stage.gate, "situs nodor sulanlum", Lesson.topic(:affection)),
+    (Stage.gate, "situs nodor sulan x", Lesson.roles),
+    (Stage.banquet, "tinomus bomunor sulanx on", Lesson.negation),
+    (Stage.banquet, "tinomus bomunor sulan on x", Lesson.negation),
+  )
+  setting = setting_of(1, stage)
+  expect mistakes(judge(setting.language, setting.audience, line)) == [(:extra, lesson)]
 }
