@@ -129,3 +129,14 @@ test "a wrong translation is marked against his sentence, and not the guess" {
     "  XX  tubil  you misread or overlooked this (compare 1 and 7)",
   ]
 }
+
+test "a speech isn't counted as a mistake" {
+  var game = Game { ..Game(1), finished: 2 }
+  expect game.say("la ".repeat(12)).contains("That's a speech.")
+  expect game.finished == 2 and not game.has_slipped
+}
+
+test "the verbs so far include each day's" {
+  var game = Game { ..Game(1), finished: 3 }
+  expect game.say("eh").contains("The verbs so far are love, hate, admire, despise.")
+}

@@ -3,7 +3,7 @@
 import ./detective { Clue, Theory }
 import ./english
 import ./game { Game }
-import ./meaning { Statement, Verb }
+import ./meaning { Statement, Topic, Verb }
 import ./page { Page }
 
 const praise: List<Text> = ["love", "admire", "welcome", "trust"]
@@ -48,7 +48,36 @@ fn Player.look_at(edit self, page: Page) {
   }
 
   if @text().contains("a verb may be negated") { @knows_of_negation = true }
-  if @clues.size > known { @theories = detective.theories(@clues, @knows_of_negation) }
+  if @clues.size > known {
+    @theories = detective.theories(@clues, @knows_of_negation)
+    @check_new_day()
+  }
+}
+
+// A day begins by saying what the praise may hide, and lists each example under its speaker.
+fn Player.check_new_day(self) {
+  (kind, rude) = (@latest_topic().kind, @latest_topic().rude)
+  var opinions: List<Text> = [kind, rude]
+  if @knows_of_negation { opinions += ["not {kind}", "not {rude}"] }
+  warning = @text_after("When the interpreter says").cut('.').0
+  expect quotations(warning)[0] == kind and quotations(warning)[1..] == opinions
+
+  (flattery, overheard) = @text_after("as the interpreter tells it:").cut_text("His daughter")
+  for at, clue in @clues {
+    label = " {at + 1}{if clue.is_from_child { "*" } else { " " }} {clue.sentence}"
+    other_list = if clue.is_from_child {
+      flattery
+    } else {
+      overheard else panic("she speaks each day")
+    }
+
+    expect not other_list.contains(label)
+  }
+}
+
+fn Player.latest_topic(self) -> Topic {
+  topics = Set.of(@clues.map(clue => clue.translation.verb.topic)).keys()
+  topics[topics.size - 1]
 }
 
 fn Player.say(edit self, line: Str) -> Text {
@@ -56,13 +85,13 @@ fn Player.say(edit self, line: Str) -> Text {
   @text()
 }
 
-// Returns the question that ends the page, from the words that introduce it.
-fn Player.question(self, introduction: Str) -> Text {
-  @text().cut_text(introduction).1 else panic("the questions come in their order")
+fn Player.text_after(self, introduction: Str) -> Text {
+  @text().cut_text(introduction).1 else panic("the page has those words")
 }
 
-fn quotation(text: Str, at: Int) -> Text {
-  text.split('"').get(2 * at + 1) else panic("the question has that many quotations")
+fn quotations(text: Str) -> List<Text> {
+  stretches = text.split('"').list()
+  List.filled_by(stretches.size / 2, at => "{stretches[2 * at + 1]}")
 }
 
 // Returns the sentence's meaning, which has to be the only one that the examples allow.
@@ -74,29 +103,38 @@ fn Player.decode(self, sentence: Str) -> Statement {
 
 // Returns what the Queen asks for, with the latest verb or its opposite.
 fn Player.wanted_reply(self) -> Statement {
-  orders = @question("The Queen whispers,")
-  people = english.read("{quotation(orders, 1)} loves {quotation(orders, 2)}")
+  orders = @text_after("The Queen whispers,")
+  people = english.read("{quotations(orders)[1]} loves {quotations(orders)[2]}")
   is_kind = orders.contains("kind verb")
   expect is_kind != orders.contains("rude verb")
-  topics = Set.of(@clues.map(clue => clue.translation.verb.topic)).keys()
-  verb = Verb { topic: topics[topics.size - 1], is_kind }
+  verb = Verb { topic: @latest_topic(), is_kind }
   Statement { ..people, verb, is_negated: orders.contains("negate it") }
 }
 
+// Short of skipping, nothing makes the game print the answer.
+fn Player.fish_for(edit self, answer: Str) {
+  expect not @text().contains(answer)
+  for line in ["", "help", "notes", "hint", "eh", "the pie loves the pie"] {
+    expect not @say(line).contains(answer)
+  }
+}
+
 fn Player.answer_remark(edit self) {
-  question = @question("turns to the Queen:")
-  truth = @decode(quotation(question, 0))
-  told = english.read(quotation(question, 1))
+  question = @text_after("turns to the Queen:")
+  truth = @decode(quotations(question)[0])
+  told = english.read(quotations(question)[1])
   expect is_plain_praise(told) and told.verb.topic == truth.verb.topic
   expect told.subject == truth.subject and told.object == truth.object
+  if told != truth { @fish_for(english.write(truth)) }
   response = @say(english.write(truth))
   expect response.starts_with(" Right.")
   expect response.contains("the interpreter changed nothing") == (told == truth)
 }
 
 fn Player.answer_aside(edit self) {
-  sentence = quotation(@question("the ambassador mutters:"), 0)
+  sentence = quotations(@text_after("the ambassador mutters:"))[0]
   for command in ["notes", "hint"] { expect @say(command).contains("\"{sentence}\"") }
+  @fish_for(english.write(@decode(sentence)))
   expect @say(english.write(@decode(sentence))).starts_with(" Right.")
 }
 
@@ -104,6 +142,7 @@ fn Player.reply(edit self) {
   wanted = @wanted_reply()
   sentence = @theories[0].say(wanted) else panic("the examples have every part of the reply")
   expect @theories.all(theory => theory.say(wanted) == sentence)
+  @fish_for(sentence)
   response = @say(sentence)
   expect response.starts_with(" Well said.") and response.contains("=  {english.write(wanted)}")
 }
@@ -116,7 +155,7 @@ fn Player.play(edit self) {
   }
 }
 
-test "the pages are enough to win, and the interpreter only ever praises" (seed: Int) {
+test "the pages are enough to win, but give away no answer and pass on no insult" (seed: Int) {
   var player = Player(seed)
   player.play()
   expect player.game.is_over()
@@ -131,6 +170,6 @@ test "the confession has just the examples that were flattered" {
     if truth != clue.translation { expected += " {at + 1} {english.write(truth)}" }
   }
 
-  ending = player.question("what was really said:")
+  ending = player.text_after("what was really said:")
   expect ending.cut_text("You write").0.words().list() == expected.words().list()
 }
