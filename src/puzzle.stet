@@ -188,7 +188,8 @@ fn Author.audience(edit self, stage: Stage, topic: Topic, new_nouns: [Noun]) -> 
   audience
 }
 
-pub fn generate(seed: Int) -> Puzzle {
+// It uses no port, so nothing but the seed decides the puzzle.
+pub fn generate(seed: Int) -> Puzzle uses nothing {
   var rng = random.new(seed)
   language = tongue.invent(edit rng)
   var people = Noun.all.filter(noun => noun.is_person)

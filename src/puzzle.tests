@@ -52,6 +52,11 @@ test "no answer can be copied from an example, and each audience hides an insult
   }
 }
 
+test "no two questions are about the same subject and object" (seed: Int) {
+  asked = generate(seed).audiences.flat_map(answers)
+  expect Set.of(asked.map(answer => (answer.subject.noun, answer.object.noun))).size == 12
+}
+
 fn clues(language: Tongue, examples: [Example]) -> List<Clue> {
   examples.map(example => Clue {
     sentence: language.speak(example.statement),
