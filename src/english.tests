@@ -43,3 +43,8 @@ test "says what it can't read" {
   expect read("the queen hates the pie") fails :not_a_phrase("the queen")
   expect read("cook hates pie not") fails :not_a_phrase("pie not")
 }
+
+test "a contraction may have either apostrophe, or none" {
+  expect read("cook {each("doesn", "don")}{each("'", "’", "")}t love pie")
+    == Statement { ..cook_loves_pie, is_negated: true }
+}

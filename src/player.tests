@@ -133,8 +133,8 @@ fn Player.answer_remark(edit self) {
 
 fn Player.answer_aside(edit self) {
   sentence = quotations(@text_after("the ambassador mutters:"))[0]
-  for command in ["notes", "hint"] { expect @say(command).contains("\"{sentence}\"") }
   @fish_for(english.write(@decode(sentence)))
+  for command in ["notes", "hint"] { expect @say(command).contains("\"{sentence}\"") }
   expect @say(english.write(@decode(sentence))).starts_with(" Right.")
 }
 
