@@ -88,8 +88,6 @@ pub fn Grammar.slot_words(self, statement: Statement, slot: Slot) -> List<Word> 
 }
 
 pub fn Grammar.words(self, statement: Statement) -> List<Word> {
-  claim every word in result { not word.is_empty() }
-
   [first, second, third] = @word_order.slots
   @slot_words(statement, first) + @slot_words(statement, second) + @slot_words(statement, third)
 }
@@ -154,4 +152,8 @@ proof fn noun_word_is_read(grammar: Grammar, phrase: Phrase, role: Role) {
 
   prove word.has(:role(role))
   prove if phrase.owner is some(owner) { word.has(:owner(owner)) }
+}
+
+pub proof fn no_word_is_empty(grammar: Grammar, statement: Statement) {
+  claim every word in grammar.words(statement) { not word.is_empty() }
 }

@@ -80,7 +80,6 @@ fn spell_endings(consonants: [Text], vowels: [Text]) -> Map<Part, Text> {
   var spellings = Map<Part, Text>()
   for at, ending in endings {
     invariant are_distinctive(spellings)
-    invariant every done in 0..at { spellings.has(endings[done]) }
     invariant every _, spelling in spellings {
       starts_with_vowel(spelling)
         and every later in at..consonants.size { spelling[1] != consonants[later][0] }
@@ -103,13 +102,7 @@ fn shuffled_syllables(edit rng: random.Rng, consonants: [Text], vowels: [Text]) 
       every later in at..consonants.size { syllable[0] != consonants[later][0] }
     }
 
-    row = vowels.map(vowel => consonant + vowel)
-    prove every i in 0..row.size {
-      row[i].size == 2 and row[i][0] == consonant[0] and row[i][1] == vowels[i][0]
-    }
-
-    prove are_syllables(row)
-    syllables.append(row)
+    syllables.append(vowels.map(vowel => consonant + vowel))
   }
 
   rng.shuffle(edit syllables)
@@ -259,7 +252,7 @@ fn Tongue.split(self, word: Str) -> List<Piece> {
   while @first_piece(rest) is some(piece) {
     invariant are_pieces_of(front, found) and word == @spelled(found) + rest
 
-    spec part = piece.part else Part.plural
+    spec part = piece.part else Part.plural  // A first piece always has a part.
     proof spelling_one_more(self, found, part)
     spec found = found + [part]
     rest = rest[piece.text.size..]
@@ -300,10 +293,8 @@ fn Tongue.words_in(self, line: Str) -> List<Word>? {
 
   heard = @hear(line)
   spec texts = typed_words(line)
-  prove heard.size == texts.size and every at in 0..texts.size { heard[at] == @split(texts[at]) }
   if not heard.all(word => is_known(word)) { return none }
   found = heard.map(word => parts_of(word))
-  prove @spells(found, texts)
   prove every words: List<Word> {
     if @spells(words, texts) { words == found }
   } by {
@@ -333,6 +324,7 @@ pub proof fn speech_is_understood(tongue: Tongue, statement: Statement, joint: S
   require joint is "" | "-"
   claim tongue.understand(tongue.speak(statement, joint)) == statement
 
+  grammar.no_word_is_empty(tongue.grammar, statement)
   words_are_typed(tongue, tongue.grammar.words(statement), tongue.speak(statement, joint))
 }
 
@@ -340,9 +332,4 @@ pub proof fn speech_is_understood(tongue: Tongue, statement: Statement, joint: S
 pub proof fn only_speech_is_understood(tongue: Tongue, statement: Statement, line: Str) {
   require tongue.understand(line) == statement
   claim typed_words(line).join(" ") == tongue.speak(statement)
-
-  words_are_joined(
-    typed_words(line),
-    tongue.grammar.words(statement).map(word => tongue.spelled(word)),
-  )
 }

@@ -8,21 +8,7 @@ spec fn Tongue.begins_with_no_part(self, text: [u8]) -> Bool {
 proof fn spelling_one_more(tongue: Tongue, parts: [Part], last: Part) {
   claim tongue.spelled(parts + [last]) == tongue.spelled(parts) + tongue.spelling(last).bytes
 
-  if parts.size > 0 {
-    spelling_one_more(tongue, parts[1..], last)
-    prove (parts + [last])[1..] == parts[1..] + [last]
-  }
-}
-
-// The first two letters settle the first part.
-proof fn one_first_part(tongue: Tongue, a: Part, after_a: [u8], b: Part, after_b: [u8]) {
-  require tongue.spelling(a).bytes + after_a == tongue.spelling(b).bytes + after_b
-  claim a == b and after_a == after_b
-
-  spec text = tongue.spelling(a).bytes + after_a
-  prove begin_alike(text, tongue.spelling(a)) and begin_alike(text, tongue.spelling(b))
-  prove a == b
-  prove after_a == text[tongue.spelling(a).size..]
+  if parts.size > 0 { spelling_one_more(tongue, parts[1..], last) }
 }
 
 // Taking parts off the front of a word, for as long as there are any, finds those it was made from.
@@ -34,16 +20,9 @@ proof fn no_other_split(tongue: Tongue, found: [Part], rest: [u8], parts: [Part]
 
   if tongue.spelled(found) + rest != tongue.spelled(parts) { return }
   if found.size > 0 and parts.size > 0 {
-    one_first_part(
-      tongue,
-      found[0],
-      tongue.spelled(found[1..]) + rest,
-      parts[0],
-      tongue.spelled(parts[1..]),
-    )
+    // The first two letters settle the first part.
+    prove found[0] == parts[0]
     no_other_split(tongue, found[1..], rest, parts[1..])
-  } else if parts.size > 0 {
-    prove tongue.spelling(parts[0]).bytes.is_prefix_of(rest)
   }
 }
 
