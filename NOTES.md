@@ -20,13 +20,14 @@
   a wrong reply compare it only with verbs that have been heard.
 - The tones are distinct: "does not love" isn't accepted for "hates", in a reply or a translation.
 - Word order is part of the grammar, so a reply in another order is wrong even if its endings are right.
-- Capitals, punctuation around words, and hyphens in a reply are ignored. In English, "the" and
-  agreement are optional, and where the interpreter has spoken, the opinion alone is enough.
+- Capitals, punctuation and symbols around words, and hyphens in a reply are ignored. In English, "the"
+  and agreement are optional, and where the interpreter has spoken, the opinion alone is enough.
 - In a few tongues "notes" is a word. When a reply is due, a whole sentence that begins with it is
   the reply, and any other line that begins with it is the command.
 - "My" and "your" are translated as they're spoken, and don't change with the speaker.
-- Where the mistake is a part that shouldn't be there, and it's nonsense or hasn't been heard yet, no
-  pair can isolate it. The player is shown a pair for that word's root, role or negation instead.
+- Where the mistake is a part that shouldn't be there, and it's nonsense, a surplus root or hasn't
+  been heard yet, no pair can isolate it. The player is shown a pair for that word's root, role or
+  negation instead.
 - Every mistake names its pair by number, and the first three pairs are printed.
 - A reply of more than 11 words or 100 letters isn't marked.
 - No question is about a subject and an object that an earlier sentence has put together.

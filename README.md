@@ -21,27 +21,38 @@ Type an answer, or `notes`, `notes TEXT`, `hint`, `skip`, `help` or `quit`. Noth
 
 ## How far it's checked
 
-Proved:
-- The interpreter's version of a statement keeps its people and objects, and is never unkind. The
-  child's is exact.
-- In every grammar, a sentence's word parts read back as just what was meant, so no two meanings
-  share them.
-- A reply is accepted exactly when it's understood to have the people, objects and tone that were
-  asked for, so an insult never passes for a compliment.
-- The two examples of a pair differ in one thing, or have subject and object exchanged. If that thing
-  is the opinion, one of the two is the child's.
+Proved, for calls that return:
+- The interpreter's version of a statement keeps its people, objects and topic, and is plain praise.
+  The child's is exact. That the pages print those versions is only tested.
+- In every tongue, each word part has a spelling, and no two begin alike.
+- Any sentence that's spoken can be typed back, with or without hyphens between its parts, and means
+  just what was meant. So no sentence has two meanings. No line is taken for a sentence unless, once
+  tidied, it has just that sentence's words. That tidying ignores capitals and the punctuation around
+  words, and nothing more, is only tested.
+- A reply leads to the next question exactly when it has the people, objects and tone of the day's
+  brief, so an insult never passes for a compliment. Only `skip` moves on without one. That the
+  Queen's words ask for that brief is only tested.
+- Likewise, a line that isn't a command passes as a translation exactly when it's read as what was
+  really said. Reading and writing English are only tested.
+- The two examples of a pair differ in one thing, or have subject and object exchanged, and that's
+  the thing that the pair is for. If it's the opinion, one of the two is the child's. Otherwise their
+  translations differ in the same thing and no other. Which pair a mistake points to, and what its
+  heading says, are only tested.
 
 Checked whenever a puzzle is made: all that its questions use has a pair among the examples so far.
 
-Only tested:
-- Spelling word parts, splitting typed words into them, and reading and writing English.
+Only tested, besides what's named above:
 - That the examples leave no other answer possible. For 100 seeds, a solver that sees only the
-  sentences and their translations tries every language of this shape that fits them.
-- That marks name the right part, and point to the pair for that part.
-- That making a puzzle succeeds, that a seed repeats it, and all of the dialogue and scoring.
+  sentences and their translations tries every language of this shape that fits them. It also wins
+  whole games from the printed pages, and checks that none of them gives an answer away.
+- That marks name the right part, and say what it really does.
+- That making a puzzle succeeds, that no input causes a panic, and the rest of the dialogue and scoring.
+- That a seed's puzzle stays the same from one version to the next, for 103 seeds. The compiler
+  checks that making it uses no clock or other outside source.
 
 ## The code
 
 In src/, `meaning`, `grammar` and `tongue` are the language, and `english` is the player's.
 `evidence` defines the pairs, and `puzzle` makes up the examples and questions. `reply` and `reading`
 produce `marks`. `game` runs the dialogue, with `story`, `page` and `ending`.
+src/proofs has the lemmas about spelling, and `detective.tests` and `player.tests` are the solver.
