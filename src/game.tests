@@ -140,3 +140,10 @@ test "the verbs so far include each day's" {
   var game = Game { ..Game(1), finished: 3 }
   expect game.say("eh").contains("The verbs so far are love, hate, admire, despise.")
 }
+
+test "a right answer may have a no-break space or a typesetter's hyphen" {
+  var game = Game { ..Game(1), finished: 1 }
+  expect game.say("the poet loves the\u{a0}cook").contains("Right.")
+  expect game.say(each("situs\u{a0}nodor sulan", "sit\u{2010}us nodor sulan"))
+    .contains("Well said.")
+}
