@@ -1,3 +1,4 @@
+import unicode
 import ./meaning { Phrase, Verb }
 
 fn tongue_of(seed: Int) -> Tongue {
@@ -63,4 +64,24 @@ test "any punctuation around the words is ignored, but not inside them" {
   said = tongue.understand("situs nodor sulan") else panic("that's a sentence")
   expect tongue.understand("{opening}situs nodor{closing} sulan {closing}") == said
   expect tongue.understand("sit{opening}us nodor sulan") is none
+}
+
+fn characters_in(category: unicode.Category) -> List<Char> {
+  List
+    .filled_by(0x10000, code => code)
+    .filter_map(code => Char.of(u32(code)))
+    .filter(char => unicode.category(char) == category)
+}
+
+test "any space may stand between words, and any hyphen or dash between parts" {
+  tongue = tongue_of(1)
+  said = english.read("my cooks do not trust your geese")
+  for space in characters_in(:space_separator) {
+    expect tongue.understand(tongue.speak(said).replace(" ", ",{space}")) == said
+    expect english.read(english.write(said).replace(" ", "{space}")) == said
+  }
+
+  for hyphen in characters_in(:dash_punctuation) {
+    expect tongue.understand(tongue.speak(said, "{hyphen}")) == said
+  }
 }
