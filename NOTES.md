@@ -20,8 +20,10 @@
   a wrong reply compare it only with verbs that have been heard.
 - The tones are distinct: "does not love" isn't accepted for "hates", in a reply or a translation.
 - Word order is part of the grammar, so a reply in another order is wrong even if its endings are right.
-- Capitals, punctuation and symbols around words, and hyphens in a reply are ignored. In English, "the"
-  and agreement are optional, and where the interpreter has spoken, the opinion alone is enough.
+- Capitals, punctuation and symbols around words, and hyphens or dashes in a reply are ignored. Any
+  kind of space separates words, but punctuation alone doesn't.
+- In English, "the" and agreement are optional, and where the interpreter has spoken, the opinion
+  alone is enough.
 - In a few tongues "notes" is a word. When a reply is due, a whole sentence that begins with it is
   the reply, and any other line that begins with it is the command.
 - "My" and "your" are translated as they're spoken, and don't change with the speaker.

@@ -42,12 +42,20 @@ fn bare(word: Str) -> Text {
   unicode.trim_where(word, is_punctuation).lower_ascii()
 }
 
+// A proof can't see into Unicode's spaces either, so ASCII is split without them.
+fn split_at_spaces(line: Str) -> List<Str> {
+  claim if line.is_ascii() { result == line.word_list() }
+
+  if line.is_ascii() { line.words().list() } else { unicode.words(line) }
+}
+
 // Returns a typed line's words, in lower case and without the punctuation around them.
 pub fn words_of(line: Str) -> List<Text> {
-  spec is_plain = every word in line.word_list() { word.size > 0 and is_letters(word) }
+  spec is_plain = line.is_ascii()
+    and every word in line.word_list() { word.size > 0 and is_letters(word) }
   claim if is_plain { result == line.word_list() }
 
-  words = line.words().map(word => bare(word))
+  words = split_at_spaces(line).map(word => bare(word))
   prove if is_plain { words == line.word_list() }
   words.filter(word => word != "")
 }

@@ -10,6 +10,7 @@ import ./puzzle { Audience, Puzzle }
 import ./reading
 import ./reply
 import ./story
+import ./tongue
 
 // Each audience asks these in turn.
 type Question = remark | aside | reply
@@ -215,7 +216,7 @@ fn Game.check_reply(edit self, edit page: Page, line: Str) {
 
 fn Game.show_notes(self, edit page: Page, search: Str) {
   examples = @audience().examples
-  wanted = search.replace("-", "")
+  wanted = tongue.without_hyphens(search)
   found = List.filled_by(examples.size, at => at).filter(at => {
     @puzzle.tongue.speak(examples[at].statement).contains(wanted)
       or english.write(examples[at].translation()).lower_ascii().contains(wanted)

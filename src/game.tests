@@ -147,3 +147,8 @@ test "a right answer may have a no-break space or a typesetter's hyphen" {
   expect game.say(each("situs\u{a0}nodor sulan", "sit\u{2010}us nodor sulan"))
     .contains("Well said.")
 }
+
+test "a question mark isn't counted as a wrong reply" {
+  var game = Game { ..Game(1), finished: 2 }
+  expect not game.say("?").contains("XX") and not game.has_slipped
+}

@@ -2,6 +2,7 @@
 part proofs/inventing, proofs/speaking, proofs/splitting
 
 import random
+import unicode
 import ./english
 import ./grammar { Grammar, Part, Word }
 import ./meaning { Noun, Statement, all_verbs }
@@ -279,8 +280,17 @@ fn Tongue.split(self, word: Str) -> List<Piece> {
   front + back.reversed()
 }
 
+// Dashes go too, since in a terminal they look like hyphens.
+pub fn without_hyphens(line: Str) -> Text {
+  claim if line.replace("-", "").is_ascii() { result == line.replace("-", "") }
+
+  text = line.replace("-", "")
+  if text.is_ascii() { return text }
+  unicode.split_where(text, char => unicode.category(char) is :dash_punctuation).join("")
+}
+
 // Returns a typed line's words. The player may put hyphens between the parts.
-pub fn typed_words(line: Str) -> List<Text> { english.words_of(line.replace("-", "")) }
+pub fn typed_words(line: Str) -> List<Text> { english.words_of(without_hyphens(line)) }
 
 // Splits each word of a typed line into pieces.
 pub fn Tongue.hear(self, line: Str) -> List<List<Piece>> {
