@@ -1,3 +1,5 @@
+import unicode
+
 fn Game.say(edit self, line: Str) -> Text { @respond(line).lines.join(" ") }
 
 fn Game.right_line(self) -> Text {
@@ -151,4 +153,18 @@ test "a right answer may have a no-break space or a typesetter's hyphen" {
 test "a question mark isn't counted as a wrong reply" {
   var game = Game { ..Game(1), finished: 2 }
   expect not game.say("?").contains("XX") and not game.has_slipped
+}
+
+test "spaces and punctuation around a line never change what it does" (noise: Text) {
+  ignored =
+    noise.char_list().filter(char => char.is_space() or unicode.is_punctuation_or_symbol(char))
+  padding = ignored.map(char => "{char}").join("")
+  for finished in 0..3 {
+    start = Game { ..Game(1), finished }
+    for line in ["", "notes cook", "hint", "skip", "quit", start.wrong_line(), start.right_line()] {
+      var plain = copy start, padded = copy start
+      expect padded.say("{padding}{line}{padding}") == plain.say(line)
+      expect padded == plain
+    }
+  }
 }
