@@ -35,4 +35,5 @@
 - No question is about a subject and an object that an earlier sentence has put together.
 - A question can be tried any number of times. It scores if it's right with no hint and no marked
   mistake. Unreadable English, a reply in English and an overlong reply cost nothing.
+- A line with no words repeats the question, and costs nothing.
 - The end of input ends the game quietly, with exit code 0.

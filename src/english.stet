@@ -42,16 +42,18 @@ fn bare(word: Str) -> Text {
   unicode.trim_where(word, is_punctuation).lower_ascii()
 }
 
-// A proof can't see into Unicode's spaces either, so ASCII is split without them.
-fn split_at_spaces(line: Str) -> List<Str> {
-  claim if line.is_ascii() { result == line.word_list() }
+fn is_printable_ascii(line: [u8]) -> Bool { line.all(byte => byte is ' '..='~') }
 
-  if line.is_ascii() { line.words().list() } else { unicode.words(line) }
+// A proof can't see into Unicode's spaces either, so an ordinary line is split without them.
+fn split_at_spaces(line: Str) -> List<Str> {
+  claim if is_printable_ascii(line) { result == line.word_list() }
+
+  if is_printable_ascii(line) { line.words().list() } else { unicode.words(line) }
 }
 
 // Returns a typed line's words, in lower case and without the punctuation around them.
 pub fn words_of(line: Str) -> List<Text> {
-  spec is_plain = line.is_ascii()
+  spec is_plain = is_printable_ascii(line)
     and every word in line.word_list() { word.size > 0 and is_letters(word) }
   claim if is_plain { result == line.word_list() }
 

@@ -37,9 +37,9 @@ const command_help: List<Text> = [
 ]
 
 fn read_command(line: Str) -> Command? {
-  if line.is_blank() { return :repeat }
   words = english.words_of(line)
   match words {
+    [] => :repeat
     ["notes", ..] => :notes(words[1..].join(" "))
     ["hint"] => :hint
     ["skip"] => :skip

@@ -22,10 +22,12 @@ test "a random game names its seed, which plays it again" with scenarios {
   })
 }
 
-test "bytes that aren't text are just a wrong answer" with scenarios {
+test "bytes that aren't text are read as symbols" with scenarios {
   with_tool(() => {
-    result = run_command("--seed 1", input: [0xff, 0xfe, '\n'])
-    expect result.exit_code == 0 and result.stdout.contains("I found no opinion in that.")
+    alone = run_command("--seed 1", input: [0xff, 0xfe, '\n'])
+    expect alone.exit_code == 0 and alone.stdout.ends_with("really mean?\n")
+    in_word = run_command("--seed 1", input: ['a', 0xff, 0xfe, 'b', '\n'])
+    expect in_word.exit_code == 0 and in_word.stdout.contains("I found no opinion in that.")
   })
 }
 
