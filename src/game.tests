@@ -168,3 +168,9 @@ test "spaces and punctuation around a line never change what it does" (noise: Te
     }
   }
 }
+
+test "a reply in English is free even if it couldn't be a translation" {
+  var game = Game { ..Game(1), finished: 2 }
+  expect game.say(each("loves", "The cook likes the duke.")).contains("Say it in his tongue.")
+  expect not game.has_slipped
+}
