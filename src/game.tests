@@ -174,3 +174,19 @@ test "a reply in English is free even if it couldn't be a translation" {
   expect game.say(each("loves", "The cook likes the duke.")).contains("Say it in his tongue.")
   expect not game.has_slipped
 }
+
+test "any English that names a noun or a verb is sent back for free" (seed: Int, said: Statement) {
+  var game = Game { ..Game(seed), finished: 2 }
+  verb = english.verb_text(said.verb)
+  (subject, object) = (english.phrase_text(said.subject), english.phrase_text(said.object))
+  for line in [english.write(said), "not {verb}", "I {verb} {object}", "{subject} is fond of him"] {
+    expect game.say(line).contains("Say it in his tongue.") and not game.has_slipped
+  }
+}
+
+test "but a reply with just one word left in English is marked" (seed: Int) {
+  var game = Game { ..Game(seed), finished: 2 }
+  var words = tongue.typed_words(game.right_line())
+  words[each(0..3)] = "cook"
+  expect game.say(words.join(" ")).contains("XX  cook") and game.has_slipped
+}
