@@ -35,5 +35,7 @@
 - No question is about a subject and an object that an earlier sentence has put together.
 - A question can be tried any number of times. It scores if it's right with no hint and no marked
   mistake. Unreadable English, a reply in English and an overlong reply cost nothing.
+- A wrong reply counts as English if it isn't a sentence of the tongue, and has more of the game's
+  nouns and verbs in English than in the tongue.
 - A line with no words repeats the question, and costs nothing.
 - The end of input ends the game quietly, with exit code 0.

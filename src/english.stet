@@ -73,6 +73,10 @@ fn read_noun(word: Str, owner: Owner?) -> Phrase? {
   Phrase { noun, is_plural: word == noun.plural, owner }
 }
 
+pub fn is_noun_or_verb(word: Str) -> Bool {
+  read_noun(word, none) is not none or read_verb(word) is not none
+}
+
 fn read_phrase(words: [Text]) -> Phrase {
   phrase = match words {
     [noun] | ["the" | "a", noun] => read_noun(noun, none)

@@ -187,9 +187,12 @@ fn Game.check_translation(edit self, edit page: Page, line: Str) {
   @accept(edit page, truth)
 }
 
-fn is_english(line: Str) -> Bool {
-  _ = english.read(line) catch _ { return false }
-  true
+// A reply with the odd English word in it is still an attempt at the tongue.
+fn Game.is_english(self, line: Str) -> Bool {
+  words = tongue.typed_words(line)
+  words.count(word => english.is_noun_or_verb(word)) > words.count(
+    word => @puzzle.tongue.is_noun_or_verb(word) and not english.is_noun_or_verb(word)
+  )
 }
 
 fn Game.check_reply(edit self, edit page: Page, line: Str) {
@@ -198,7 +201,7 @@ fn Game.check_reply(edit self, edit page: Page, line: Str) {
       page.paragraph("Well said.")
       @accept(edit page, said)
     }
-    :rejected(_, _) if is_english(line) =>
+    :rejected(none, _) if @is_english(line) =>
       page.paragraph("He has no English. Say it in his tongue.")
     :rejected(meaning, marked) => {
       page.paragraph(

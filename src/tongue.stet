@@ -280,6 +280,12 @@ fn Tongue.split(self, word: Str) -> List<Piece> {
   front + back.reversed()
 }
 
+// Says whether the word has a root, and nothing that isn't a part.
+pub fn Tongue.is_noun_or_verb(self, word: Str) -> Bool {
+  pieces = @split(word)
+  is_known(pieces) and has_root(pieces)
+}
+
 // Dashes go too, since in a terminal they look like hyphens.
 pub fn without_hyphens(line: Str) -> Text {
   claim if line.replace("-", "").is_ascii() { result == line.replace("-", "") }
