@@ -23,8 +23,12 @@ fn mistakes(judgment: Judgment) -> List<(Fault, Lesson)> {
   marks.mistakes_in(marked)
 }
 
+fn Setting.mistakes_in_line(self, line: Str) -> List<(Fault, Lesson)> {
+  mistakes(judge(@language, @audience, line))
+}
+
 fn Setting.mistakes_in(self, statement: Statement) -> List<(Fault, Lesson)> {
-  mistakes(judge(@language, @audience, @language.speak(statement)))
+  @mistakes_in_line(@language.speak(statement))
 }
 
 test "any verb in the right tone is accepted" (seed: Int, stage: Stage, topic: Topic) {
@@ -312,4 +316,13 @@ test "an extra part with no pair of its own points to a pair for its word" {
   )
   setting = setting_of(1, stage)
   expect mistakes(judge(setting.language, setting.audience, line)) == [(:extra, lesson)]
+}
+
+// "Duris" means "admire", which isn't heard until the banquet, and "dasur" means "despise".
+test "a verb that would be accepted isn't blamed" {
+  (stage, line, mistake) = each(
+    (Stage.gate, "sitor nodor duris", (Fault.wrong(:role(:subject)), Lesson.roles)),
+    (Stage.banquet, "tinomus bomunor dasur sulan on", (Fault.extra, Lesson.negation)),
+  )
+  expect setting_of(1, stage).mistakes_in_line(line) == [mistake]
 }
