@@ -326,3 +326,20 @@ test "a verb that would be accepted isn't blamed" {
   )
   expect setting_of(1, stage).mistakes_in_line(line) == [mistake]
 }
+
+test "a slip gets the same marks whichever verb the player chose" (
+  seed: Int,
+  stage: Stage,
+  topic: Topic,
+) {
+  setting = setting_of(seed, stage)
+  right = setting.language.grammar.words(setting.audience.brief.on_topic(topic))
+  for at, word in right {
+    for place, part in word {
+      if part is :verb(_) { continue }
+      var words = copy right
+      _ = words[at].remove(place)
+      expect mistakes(setting.judge_words(words)) == [(:missing(part), lesson_of(part))]
+    }
+  }
+}
