@@ -16,8 +16,8 @@
 7. The same seed always gives the same puzzle.
 
 ## Other rules
-- A reply may use any verb of the tone that's asked for, even one from a later day. But the marks for
-  a wrong reply compare it only with verbs that have been heard.
+- A reply may use any verb of the tone that's asked for, even one from a later day. A wrong reply
+  is marked against the nearest right one, but the marks never ask for a verb that hasn't been heard.
 - The tones are distinct: "does not love" isn't accepted for "hates", in a reply or a translation.
 - Word order is part of the grammar, so a reply in another order is wrong even if its endings are right.
 - Capitals, punctuation and symbols around words, and hyphens or dashes in a reply are ignored. Any

@@ -2,7 +2,7 @@
 import ./evidence { Example, Lesson, teaches }
 import ./grammar { Grammar, Part, Slot }
 import ./marks { Mark, are_alternatives, lesson_for_extra, lesson_of }
-import ./meaning { Statement }
+import ./meaning { Statement, Topic }
 import ./puzzle { Audience }
 import ./tongue { Piece, Tongue }
 
@@ -199,15 +199,22 @@ fn Comparison.mark(self) -> List<Mark> {
   marked
 }
 
-// Returns the right reply that's nearest to what was typed. It keeps the player's topic, unless no
-// pair could explain a mistake in it.
-fn nearest_reply(words: [Typed], audience: Audience) -> Statement {
+// Marks the words against the right reply that's nearest to them. That may have any verb that the
+// player tried, so long as there's a pair for each mistake.
+fn fairest_marks(language: Tongue, audience: Audience, words: [Typed]) -> List<Mark> {
+  var topics = List<Topic>()
   for piece in words.flat_map(word => word) {
-    some(:verb(verb)) = piece.part else continue
-    if teaches(audience.examples, :topic(verb.topic)) { return audience.brief.on_topic(verb.topic) }
+    if piece.part is some(:verb(verb)) { topics.push_unique(verb.topic) }
   }
 
-  audience.model_reply()
+  topics.push_unique(audience.topic)
+  examples = audience.examples
+  markings = topics
+    .map(topic => audience.brief.on_topic(topic))
+    .map(target => Comparison { grammar: language.grammar, words, target, examples }.mark())
+    .filter(marked => marks.lessons_to_review(marked).all(lesson => teaches(examples, lesson)))
+  markings.min_by(marked => marks.mistakes_in(marked).size)
+    else panic("the day's own reply has a pair for each of its parts")
 }
 
 pub fn judge(language: Tongue, audience: Audience, line: Str) -> Judgment {
@@ -220,9 +227,5 @@ pub fn judge(language: Tongue, audience: Audience, line: Str) -> Judgment {
   words = language.hear(line)
   letters = words.sum(word => word.sum(piece => piece.text.char_count()))
   if words.size > most_words or letters > most_letters { return :far_too_long }
-  target = nearest_reply(words, audience)
-  :rejected(
-    understood,
-    Comparison { grammar: language.grammar, words, target, examples: audience.examples }.mark(),
-  )
+  :rejected(understood, fairest_marks(language, audience, words))
 }

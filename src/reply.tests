@@ -1,6 +1,5 @@
 import ./grammar { Word }
 import ./marks { Fault, lessons_to_review }
-import ./meaning { Topic }
 import ./puzzle { Stage }
 
 // One audience of one puzzle.
