@@ -342,3 +342,12 @@ test "a slip gets the same marks whichever verb the player chose" (
     }
   }
 }
+
+test "a part in its right place isn't blamed for a stray one" {
+  (stage, line, lesson) = each(
+    (Stage.banquet, "tinomus bomunor on sulan on", Lesson.negation),
+    (Stage.banquet, "tinomus bomunor sulan onn", Lesson.negation),
+    (Stage.treaty, "sit-us-id-us-ab lum-ut-or rim", Lesson.roles),
+  )
+  expect setting_of(1, stage).mistakes_in_line(line) == [(:extra, lesson)]
+}
