@@ -228,33 +228,38 @@ test "a stray verb that hasn't been heard yet still leads to a pair" {
   setting.expect_help(setting.judge_words([stray] + setting.right_words()))
 }
 
+// Returns the words with the part in each place that it could go, as a word or inside one.
+fn ways_to_add(part: Part, words: [Word]) -> List<List<Word>> {
+  var attempts = List<List<Word>>()
+  for at in 0..=words.size {
+    var apart = copy words
+    apart.insert(at, [part])
+    attempts.push(apart)
+  }
+
+  for at, word in words {
+    for place in 0..=word.size {
+      var inside = copy words
+      inside[at].insert(place, part)
+      attempts.push(inside)
+    }
+  }
+
+  attempts
+}
+
 test "a marker of negation is misplaced anywhere but in its own place" {
   setting = setting_of(each(0..30), :banquet)
   right = setting.right_words()
   for marker in right.flatten().filter(part => part.is_negation()) {
     others =
       right.map(word => word.filter(part => part != marker)).filter(word => not word.is_empty())
-    var attempts = List<List<Word>>()
-    for at in 0..=others.size {
-      var apart = copy others
-      apart.insert(at, [marker])
-      attempts.push(apart)
-    }
-
-    for at, word in others {
-      for place in 0..=word.size {
-        var inside = copy others
-        inside[at].insert(place, marker)
-        attempts.push(inside)
-      }
-    }
-
     expected = Mark {
       text: setting.language.spelling(marker),
       verdict: :mistake(:misplaced_negation, :negation),
     }
 
-    for words in attempts.filter(words => words != right) {
+    for words in ways_to_add(marker, others).filter(words => words != right) {
       expect setting.judge_words(words) is :rejected(_, marked) and marked.has(expected)
     }
   }
@@ -350,4 +355,36 @@ test "a part in its right place isn't blamed for a stray one" {
     (Stage.treaty, "sit-us-id-us-ab lum-ut-or rim", Lesson.roles),
   )
   expect setting_of(1, stage).mistakes_in_line(line) == [(:extra, lesson)]
+}
+
+// Returns the words without the pieces that are marked as extra.
+fn without_extras(words: [Word], marked: [Mark]) -> List<Word> {
+  var kept = List<Word>(), next = 0
+  for word in words {
+    var parts = List<Part>()
+    for part in word {
+      if marked[next].verdict is not :mistake(:extra, _) { parts.push(part) }
+      next += 1
+    }
+
+    kept.push(parts)
+  }
+
+  kept
+}
+
+test "any part added anywhere is one mistake, and striking that out mends the reply" (
+  seed: Int,
+  stage: Stage,
+  stray: Part,
+) {
+  setting = setting_of(seed, stage)
+  right = setting.right_words()
+  for part in right.flatten() + [stray] {
+    for words in ways_to_add(part, right) {
+      :rejected(_, marked) = setting.judge_words(words) else panic("it has a part too many")
+      expect marks.mistakes_in(marked) is [(:extra, _)]
+      expect setting.judge_words(without_extras(words, marked)) is :accepted(_)
+    }
+  }
 }
