@@ -1,6 +1,6 @@
 // Judges a reply by its meaning, and if that's wrong, marks each of its parts.
 import ./evidence { Example, Lesson, teaches }
-import ./grammar { Grammar, Part, Slot }
+import ./grammar { Grammar, Part, Slot, Word }
 import ./marks { Mark, are_alternatives, lesson_for_extra, lesson_of }
 import ./meaning { Statement, Topic }
 import ./puzzle { Audience }
@@ -36,8 +36,20 @@ type Comparison { grammar: Grammar, words: [Typed], target: Statement, examples:
 
 fn is_negation(piece: Piece) -> Bool { piece.part is some(part) and part.is_negation() }
 
+fn has_part(pieces: [Piece], part: Part) -> Bool { pieces.any(piece => piece.part == part) }
+
 fn Comparison.wanted(self, slot: Slot) -> List<Part> {
   @grammar.slot_words(@target, slot).flat_map(word => word).filter(part => not part.is_negation())
+}
+
+// The word that has the slot's root, with any negation that's joined to it.
+fn Comparison.wanted_word(self, slot: Slot) -> Word {
+  @grammar.slot_words(@target, slot).first_where(word => word.any(part => part.is_root()))
+    else panic("each slot has a root")
+}
+
+fn Comparison.wanted_markers(self) -> List<Part> {
+  @grammar.slot_words(@target, :verb).flat_map(word => word).filter(part => part.is_negation())
 }
 
 fn Comparison.is_in_order(self, casting: Casting) -> Bool {
@@ -63,7 +75,7 @@ fn Comparison.fit(self, casting: Casting) -> Int {
     }
   }
 
-  score
+  score + @wanted_markers().count(marker => @has_in_place(marker, casting))
 }
 
 fn Comparison.best_casting(self) -> Casting {
@@ -86,22 +98,47 @@ fn Comparison.best_casting(self) -> Casting {
   castings.max_by(casting => @fit(casting)) else panic("casting no word at all is always possible")
 }
 
-// Says whether a marker of negation stands just where the grammar puts it, beside the verb.
-fn Comparison.is_in_place(
-  self,
-  marker: Part,
-  word_at: Size,
-  piece_at: Size,
-  verb_at: Size,
-) -> Bool {
+// Says whether a marker of negation stands where the grammar puts it, beside the verb. Anything
+// stray that comes between them is a mistake of its own.
+fn Comparison.is_in_place(self, word_at: Size, piece_at: Size, casting: Casting) -> Bool {
+  verb_at = casting.verb else return false
   word = @words[word_at]
+  goes_before = word[piece_at].part is some(:not_before)
   is_a_word = @grammar.slot_words(@target, :verb).size > 1
-  match (marker is :not_before, is_a_word) {
-    (true, true) => word.size == 1 and word_at == verb_at - 1
-    (false, true) => word.size == 1 and word_at == verb_at + 1
-    (true, false) => word_at == verb_at and piece_at == 0
-    (false, false) => word_at == verb_at and piece_at == word.size - 1
+  if is_a_word {
+    (first, last) = if goes_before { (word_at, verb_at) } else { (verb_at, word_at) }
+    return first < last
+      and not [casting.subject, casting.object].any(
+        noun => noun is some(at) and first <= at <= last
+      )
   }
+
+  root = Part.verb(@target.verb)
+  (before, after) = (word[..piece_at], word[piece_at + 1..])
+  (outward, inward) = if goes_before { (before, after) } else { (after, before) }
+  could_be_root = outward.any(piece => piece.part is none | some(:noun(_) | :verb(_)))
+  word_at == verb_at and (has_part(inward, root) or not could_be_root)
+}
+
+fn Comparison.has_in_place(self, marker: Part, casting: Casting) -> Bool {
+  for word_at, word in @words {
+    for piece_at, piece in word {
+      if piece.part == marker and @is_in_place(word_at, piece_at, casting) { return true }
+    }
+  }
+
+  false
+}
+
+// Says whether the piece comes again in its word, after a part that it has to follow.
+fn is_early_copy(word: [Piece], at: Size, wanted: [Part]) -> Bool {
+  part = word[at].part else return false
+  place = wanted.find(part) else return false
+  rest = word[at + 1..]
+  again = rest.find_where(piece => piece.part == part) else return false
+  wanted[..place].any(
+    earlier => has_part(rest[..again], earlier) and not has_part(word[..at], earlier)
+  )
 }
 
 // Takes from `missing` the part that a wrong piece was probably meant to be.
@@ -139,12 +176,24 @@ fn Comparison.mark_word(
   word = @words[word_at]
   slot = Slot.all.first_where(slot => casting.word_for(slot) == word_at)
   wanted: List<Part> = if slot is some(filled) { @wanted(filled) } else { [] }
-  var missing = wanted.filter(part => not word.any(piece => piece.part == part))
+  var missing = wanted.filter(part => not has_part(word, part))
   var found = List<Part>(), marked = List<Mark>()
   for piece_at, piece in word {
-    verdict: marks.Verdict = if piece.part is some(part) and markers.find(part) is some(at) {
+    is_placed = is_negation(piece) and @is_in_place(word_at, piece_at, casting)
+
+    // Where a part was typed twice, the one that's in the wrong place is the extra one.
+    has_better_copy = if piece.part is some(part) and part.is_negation() {
+      not is_placed and @has_in_place(part, casting)
+    } else {
+      slot is some(filled) and is_early_copy(word, piece_at, @wanted_word(filled))
+    }
+
+    extra: marks.Verdict =
+      :mistake(:extra, lesson_for_extra(piece.part, @word_lesson(slot), @examples))
+    verdict: marks.Verdict = if has_better_copy {
+      extra
+    } else if piece.part is some(part) and markers.find(part) is some(at) {
       _ = markers.remove(at)
-      is_placed = casting.verb is some(verb_at) and @is_in_place(part, word_at, piece_at, verb_at)
       if is_placed or casting.verb is none {
         :right(part)
       } else {
@@ -156,7 +205,7 @@ fn Comparison.mark_word(
     } else if take_intended(edit missing, piece) is some(intended) {
       :mistake(:wrong(intended), lesson_of(intended))
     } else {
-      :mistake(:extra, lesson_for_extra(piece.part, @word_lesson(slot), @examples))
+      extra
     }
 
     marked.push(Mark { text: piece.text, verdict })
@@ -183,8 +232,7 @@ fn order_lesson(parts: [Part]) -> Lesson {
 
 fn Comparison.mark(self) -> List<Mark> {
   casting = @best_casting()
-  var markers =
-    @grammar.slot_words(@target, :verb).flat_map(word => word).filter(part => part.is_negation())
+  var markers = @wanted_markers()
   var marked = List<Mark>()
   for word_at in 0..@words.size { marked.append(@mark_word(word_at, casting, edit markers)) }
   for slot in @grammar.word_order.slots {

@@ -1,4 +1,3 @@
-import ./grammar { Word }
 import ./marks { Fault, lessons_to_review }
 import ./puzzle { Stage }
 
