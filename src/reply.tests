@@ -387,3 +387,14 @@ test "any part added anywhere is one mistake, and striking that out mends the re
     }
   }
 }
+
+// The roots should be "sit" and "tinom", and the plural "ab". "On" marks negation.
+test "a misspelling isn't blamed on other parts" {
+  (stage, line, misspelled) = each(
+    (Stage.gate, "si-us nod-or sulan", [Part.noun(:cook)][..]),
+    (Stage.banquet, "tinonus bomunor sulan on", [Part.noun(:poet)][..]),
+    (Stage.treaty, "sat-id-us-ap lum-ut-or rim", [Part.noun(:cook), Part.plural][..]),
+  )
+  expect setting_of(1, stage).mistakes_in_line(line)
+    == misspelled.map(part => (Fault.wrong(part), lesson_of(part)))
+}
