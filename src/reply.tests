@@ -398,3 +398,67 @@ test "a misspelling isn't blamed on other parts" {
   expect setting_of(1, stage).mistakes_in_line(line)
     == misspelled.map(part => (Fault.wrong(part), lesson_of(part)))
 }
+
+// Returns the spelling with each letter in turn left out, or changed to this one.
+fn misspellings(spelling: Str, letter: Char) -> List<Text> {
+  var found = List<Text>()
+  for at in 0..spelling.size {
+    found.push("{spelling[..at]}{spelling[at + 1..]}")
+    found.push("{spelling[..at]}{letter}{spelling[at + 1..]}")
+  }
+
+  found
+}
+
+fn Setting.right_spellings(self) -> List<List<Text>> {
+  @right_words().map(word => word.map(part => "{@language.spelling(part)}"))
+}
+
+fn Setting.is_made_of_parts(self, text: Str) -> Bool {
+  @language.hear(text).flatten().all(piece => piece.part is not none)
+}
+
+fn Setting.lessons_for(self, spellings: [List<Text>]) -> Set<Lesson> {
+  line = spellings.map(word => word.join("")).join(" ")
+  Set.of(@mistakes_in_line(line).map(((_, lesson)) => lesson))
+}
+
+test "a slip of one letter points to its own part's pair, and no other" (
+  seed: Int,
+  stage: Stage,
+  letter: u8,
+) {
+  setting = setting_of(seed, stage)
+  for at, word in setting.right_words() {
+    for place, part in word {
+      for typo in misspellings(setting.language.spelling(part), Char('a' + letter % 26)) {
+        var spellings = setting.right_spellings()
+        spellings[at][place] = typo
+
+        // Nobody could tell such a slip from a choice of the wrong parts.
+        if setting.is_made_of_parts(spellings[at].join("")) { continue }
+        expect setting.lessons_for(spellings) == Set.of([lesson_of(part)])
+      }
+    }
+  }
+}
+
+test "however many parts of a noun are misspelled, the rest are found" (
+  seed: Int,
+  stage: Stage,
+  choice: u8,
+) {
+  setting = setting_of(seed, stage)
+  for at, word in setting.right_words() {
+    if word[0] is not :noun(_) { continue }
+    var spellings = setting.right_spellings(), expected = Set<Lesson>()
+    for place, part in word {
+      if (Int(choice) >> place) % 2 == 0 {
+        spellings[at][place] = "xy"
+        expected.add(lesson_of(part))
+      }
+    }
+
+    if not expected.is_empty() { expect setting.lessons_for(spellings) == expected }
+  }
+}
