@@ -30,6 +30,7 @@
 - Where the mistake is a part that shouldn't be there, and it's nonsense, a surplus root or hasn't
   been heard yet, no pair can isolate it. The player is shown a pair for that word's root, role or
   negation instead.
+- A slip that happens to spell other parts, or to contain another verb, is marked as a choice of those.
 - Every mistake names its pair by number, and the first three pairs are printed.
 - A reply of more than 11 words or 100 letters isn't marked.
 - No question is about a subject and an object that an earlier sentence has put together.

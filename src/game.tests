@@ -188,5 +188,5 @@ test "but a reply with just one word left in English is marked" (seed: Int) {
   var game = Game { ..Game(seed), finished: 2 }
   var words = tongue.typed_words(game.right_line())
   words[each(0..3)] = "cook"
-  expect game.say(words.join(" ")).contains("XX  cook") and game.has_slipped
+  expect game.say(words.join(" ")).contains("That isn't a sentence") and game.has_slipped
 }

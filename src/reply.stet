@@ -1,6 +1,6 @@
 // Judges a reply by its meaning, and if that's wrong, marks each of its parts.
 import ./evidence { Example, Lesson, teaches }
-import ./grammar { Grammar, Part, Slot, Word }
+import ./grammar { Part, Slot, Word }
 import ./marks { Mark, are_alternatives, lesson_for_extra, lesson_of }
 import ./meaning { Statement, Topic }
 import ./puzzle { Audience }
@@ -32,28 +32,34 @@ fn Casting.word_for(self, slot: Slot) -> Size? {
 }
 
 // A typed reply, and the right one that it's compared with.
-type Comparison { grammar: Grammar, words: [Typed], target: Statement, examples: [Example] }
+type Comparison { language: read Tongue, words: [Typed], target: Statement, examples: [Example] }
 
 fn is_negation(piece: Piece) -> Bool { piece.part is some(part) and part.is_negation() }
+
+fn text_of(word: [Piece]) -> Text { word.map(piece => piece.text).join("") }
 
 fn has_part(pieces: [Piece], part: Part) -> Bool { pieces.any(piece => piece.part == part) }
 
 fn Comparison.wanted(self, slot: Slot) -> List<Part> {
-  @grammar.slot_words(@target, slot).flat_map(word => word).filter(part => not part.is_negation())
+  @language.grammar.slot_words(@target, slot)
+    .flat_map(word => word)
+    .filter(part => not part.is_negation())
 }
 
 // The word that has the slot's root, with any negation that's joined to it.
 fn Comparison.wanted_word(self, slot: Slot) -> Word {
-  @grammar.slot_words(@target, slot).first_where(word => word.any(part => part.is_root()))
+  @language.grammar.slot_words(@target, slot).first_where(word => word.any(part => part.is_root()))
     else panic("each slot has a root")
 }
 
 fn Comparison.wanted_markers(self) -> List<Part> {
-  @grammar.slot_words(@target, :verb).flat_map(word => word).filter(part => part.is_negation())
+  @language.grammar.slot_words(@target, :verb)
+    .flat_map(word => word)
+    .filter(part => part.is_negation())
 }
 
 fn Comparison.is_in_order(self, casting: Casting) -> Bool {
-  @grammar.word_order.slots.filter_map(slot => casting.word_for(slot)).is_sorted()
+  @language.grammar.word_order.slots.filter_map(slot => casting.word_for(slot)).is_sorted()
 }
 
 // Scores how well the words fit their slots. A root outweighs an ending, so that two nouns with
@@ -104,7 +110,7 @@ fn Comparison.is_in_place(self, word_at: Size, piece_at: Size, casting: Casting)
   verb_at = casting.verb else return false
   word = @words[word_at]
   goes_before = word[piece_at].part is some(:not_before)
-  is_a_word = @grammar.slot_words(@target, :verb).size > 1
+  is_a_word = @language.grammar.slot_words(@target, :verb).size > 1
   if is_a_word {
     (first, last) = if goes_before { (word_at, verb_at) } else { (verb_at, word_at) }
     return first < last
@@ -213,8 +219,7 @@ fn Comparison.mark_word(
 
   marked.append(missing.map(missing_mark))
   if found != wanted.filter(part => found.has(part)) {
-    text = word.map(piece => piece.text).join("")
-    marked.push(Mark { text, verdict: :mistake(:ending_order, order_lesson(found)) })
+    marked.push(Mark { text: text_of(word), verdict: :mistake(:ending_order, order_lesson(found)) })
   }
 
   marked
@@ -230,12 +235,11 @@ fn order_lesson(parts: [Part]) -> Lesson {
   }
 }
 
-fn Comparison.mark(self) -> List<Mark> {
-  casting = @best_casting()
+fn Comparison.mark_as(self, casting: Casting) -> List<Mark> {
   var markers = @wanted_markers()
   var marked = List<Mark>()
   for word_at in 0..@words.size { marked.append(@mark_word(word_at, casting, edit markers)) }
-  for slot in @grammar.word_order.slots {
+  for slot in @language.grammar.word_order.slots {
     if casting.word_for(slot) is none { marked.push(missing_mark(@wanted(slot)[0])) }
   }
 
@@ -245,6 +249,18 @@ fn Comparison.mark(self) -> List<Mark> {
   }
 
   marked
+}
+
+// Once it's clear what each word was meant to be, a misspelled one can be split more fairly.
+fn Comparison.mark(self) -> List<Mark> {
+  casting = @best_casting()
+  var words = copy @words
+  for slot in Slot.all {
+    at = casting.word_for(slot) else continue
+    words[at] = @language.split_as(text_of(words[at]), @wanted_word(slot))
+  }
+
+  Comparison { ..self, words }.mark_as(casting)
 }
 
 // Marks the words against the right reply that's nearest to them. That may have any verb that the
@@ -259,7 +275,7 @@ fn fairest_marks(language: Tongue, audience: Audience, words: [Typed]) -> List<M
   examples = audience.examples
   markings = topics
     .map(topic => audience.brief.on_topic(topic))
-    .map(target => Comparison { grammar: language.grammar, words, target, examples }.mark())
+    .map(target => Comparison { language, words, target, examples }.mark())
     .filter(marked => marks.lessons_to_review(marked).all(lesson => teaches(examples, lesson)))
   markings.min_by(marked => marks.mistakes_in(marked).size)
     else panic("the day's own reply has a pair for each of its parts")

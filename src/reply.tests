@@ -418,6 +418,10 @@ fn Setting.is_made_of_parts(self, text: Str) -> Bool {
   @language.hear(text).flatten().all(piece => piece.part is not none)
 }
 
+fn Setting.has_verb(self, text: Str) -> Bool {
+  meaning.all_verbs().any(verb => text.contains(@language.spelling(:verb(verb))))
+}
+
 fn Setting.lessons_for(self, spellings: [List<Text>]) -> Set<Lesson> {
   line = spellings.map(word => word.join("")).join(" ")
   Set.of(@mistakes_in_line(line).map(((_, lesson)) => lesson))
@@ -435,8 +439,8 @@ test "a slip of one letter points to its own part's pair, and no other" (
         var spellings = setting.right_spellings()
         spellings[at][place] = typo
 
-        // Nobody could tell such a slip from a choice of the wrong parts.
-        if setting.is_made_of_parts(spellings[at].join("")) { continue }
+        // Such a slip looks just like a choice of other parts, or of another verb.
+        if setting.is_made_of_parts(spellings[at].join("")) or setting.has_verb(typo) { continue }
         expect setting.lessons_for(spellings) == Set.of([lesson_of(part)])
       }
     }

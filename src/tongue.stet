@@ -280,6 +280,26 @@ fn Tongue.split(self, word: Str) -> List<Piece> {
   front + back.reversed()
 }
 
+// Splits a word that was meant to have the `wanted` parts. Those are found even in the middle of a
+// misspelling, and a misspelled root is left whole, though it may seem to hold other parts.
+pub fn Tongue.split_as(self, text: Str, wanted: [Part]) -> List<Piece> {
+  pieces = @split(text)
+  if is_known(pieces) { return pieces }
+  if wanted.first() is some(part) and text.strip_prefix(@spelling(part)) is some(rest) {
+    return [Piece { text: @spelling(part), part }] + @split_as(rest, wanted[1..])
+  }
+
+  for at, part in reverse wanted {
+    spelling = @spelling(part)
+    (before, some(after)) = text.cut_last_text(spelling) else continue
+    return @split_as(before, wanted[..at])
+      + [Piece { text: spelling, part }]
+      + @split_as(after, wanted[at + 1..])
+  }
+
+  if wanted is [part] and part.is_root() { [Piece { text, part: none }] } else { pieces }
+}
+
 // Says whether the word has a root, and nothing that isn't a part.
 pub fn Tongue.is_noun_or_verb(self, word: Str) -> Bool {
   pieces = @split(word)
