@@ -36,7 +36,17 @@ const command_help: List<Text> = [
   "quit         leave the court",
 ]
 
+spec fn is_just(line: Str, word: Str) -> Bool { english.words_of(line) is [only] and only == word }
+
+spec fn is_command(line: Str) -> Bool {
+  english.words_of(line) is [] | ["notes", ..] | ["hint" | "skip" | "help" | "quit"]
+}
+
 fn read_command(line: Str) -> Command? {
+  claim (result is not none) == is_command(line)
+  claim (result is some(:skip)) == is_just(line, "skip")
+  claim (result is some(:quit)) == is_just(line, "quit")
+
   words = english.words_of(line)
   match words {
     [] => :repeat
@@ -281,7 +291,7 @@ spec fn Game.is_answered_by(self, line: Str) -> Bool {
     return @puzzle.tongue.understand(line) is some(said) and audience.brief.is_met_by(said)
   }
 
-  if read_command(line) is not none { return false }
+  if is_command(line) { return false }
   if @finished % 3 == 0 {
     english.read(line, audience.remark.flattered()) returns guess and guess == audience.remark
   } else {
@@ -296,8 +306,15 @@ pub fn Game.respond(edit self, line: Str) -> Page {
   claim if (old self).is_answered_by(line) {
     @finished == old @finished + 1
   } else {
-    @finished == old @finished or read_command(line) is some(:skip)
+    @finished == old @finished or (@finished == old @finished + 1 and is_just(line, "skip"))
   }
+
+  // Nobody is sent away without asking to go.
+  claim if @has_quit { is_just(line, "quit") }
+
+  // Only a right answer scores, and no point is taken back.
+  claim @unaided == old @unaided
+    or (@unaided == old @unaided + 1 and (old self).is_answered_by(line))
 
   // The language and the answers don't change during a game.
   claim identical(@puzzle, old @puzzle)
