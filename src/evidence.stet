@@ -197,6 +197,21 @@ pub fn find_pair(examples: [Example], lesson: Lesson) -> Pair? {
   none
 }
 
+pub spec fn has_pair(examples: [Example], lesson: Lesson) -> Bool {
+  not every second in 0..examples.size {
+    every first in 0..second { not isolates(lesson, examples[first], examples[second]) }
+  }
+}
+
+// There's a pair for each thing that the statement uses.
+pub spec fn explain(examples: [Example], statement: Statement) -> Bool {
+  every lesson: Lesson {
+    uses_of(lesson, statement) == 0 or has_pair(examples, lesson)
+  }
+}
+
 pub fn teaches(examples: [Example], lesson: Lesson) -> Bool {
+  claim result == has_pair(examples, lesson)
+
   find_pair(examples, lesson) is not none
 }

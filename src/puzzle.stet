@@ -173,7 +173,9 @@ fn Author.write_examples(edit self, stage: Stage, topic: Topic, new_nouns: [Noun
 
 fn Author.audience(edit self, stage: Stage, topic: Topic, new_nouns: [Noun]) -> Audience {
   // A question is never asked without the examples that answer it.
-  claim result.is_fair()
+  claim evidence.explain(result.examples, result.remark)
+  claim evidence.explain(result.examples, result.aside)
+  claim evidence.explain(result.examples, result.brief.on_topic(result.topic))
 
   first_new = @examples.size
   @write_examples(stage, topic, new_nouns)
