@@ -5,6 +5,15 @@
   "does not hate". Here he does: every opinion comes out as plain praise.
 - SPEC.md doesn't say what a reply should mean. Here the player is told who thinks what of whom, and
   in what tone, and chooses the verb.
+- Does a meaning count as established if it can only be deduced? In about three games in four, the
+  child says "does not welcome" or "does not trust", and no example is translated with "dread" or
+  with "suspect". The player gets that root by elimination, from the day's list of opinions. She
+  could always use the rude verb instead, but that would change those seeds' puzzles.
+- Should every mistake have a pair of its own? A surplus root has none (see below), and any mistake
+  in the order of three endings gets the pair that adds the plural, which shows all three in order.
+  More pairs would mean longer days, and would change every seed's puzzle.
+- Should the search be spelled so that no reply can look like it, as in `/notes`? In about two seeds
+  in a million, a misspelled reply that begins with "notes" is searched for and not marked.
 
 ## Rules that must always hold
 1. The interpreter never changes a person or an object, and I never hear an insult from him.

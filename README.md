@@ -32,8 +32,10 @@ Proved, for calls that return:
 - A reply leads to the next question exactly when it has the people, objects and tone of the day's
   brief, so an insult never passes for a compliment. Only `skip` moves on without one. That the
   Queen's words ask for that brief is only tested.
-- Likewise, a line that isn't a command passes as a translation exactly when it's read as what was
-  really said. Reading and writing English are only tested.
+- Likewise, a line that isn't blank or one of the commands above passes as a translation exactly when
+  it's read as what was really said. Reading and writing English are only tested.
+- Only a right answer scores, no point is taken back, and no line but `quit` quits the game. Which
+  right answers score is only tested.
 - The two examples of a pair differ in one thing, or have subject and object exchanged, and that's
   the thing that the pair is for. If it's the opinion, one of the two is the child's. Otherwise their
   translations differ in the same thing and no other. Which pair a mistake points to, and what its
@@ -45,7 +47,8 @@ Only tested, besides what's named above:
 - That the examples leave no other answer possible. For 100 seeds, a solver that sees only the
   sentences and their translations tries every language of this shape that fits them. It also wins
   whole games from the printed pages, and checks that none of them gives an answer away.
-- That marks name the right part, and say what it really does.
+- That marks name the right part, and say what it really does. Each part of a reply is left out,
+  doubled in every place and misspelled, and the marks have to blame that slip alone.
 - That making a puzzle succeeds, that no input causes a panic, and the rest of the dialogue and scoring.
 - That a seed's puzzle stays the same from one version to the next, for 103 seeds. The compiler
   checks that making it uses no clock or other outside source.
