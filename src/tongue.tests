@@ -85,3 +85,8 @@ test "any space may stand between words, and any hyphen or dash between parts" {
     expect tongue.understand(tongue.speak(said, "{hyphen}")) == said
   }
 }
+
+// Here "sut" is a verb too.
+test "a verb after a misspelling isn't taken for a shorter one that it ends with" {
+  expect hyphenated(tongue_of(-344), "xynusut") == "(xy)-nusut"
+}
