@@ -90,3 +90,11 @@ test "any space may stand between words, and any hyphen or dash between parts" {
 test "a verb after a misspelling isn't taken for a shorter one that it ends with" {
   expect hyphenated(tongue_of(-344), "xynusut") == "(xy)-nusut"
 }
+
+test "every verb is found whole after a misspelling" {
+  tongue = tongue_of(each(0..500))
+  for verb in all_verbs() {
+    root = tongue.spelling(:verb(verb))
+    expect hyphenated(tongue, "xy{root}") == "(xy)-{root}"
+  }
+}
