@@ -203,14 +203,19 @@ fn Tongue.first_piece(self, text: Str) -> Piece? {
   none
 }
 
-// Finds a part at the end of misspelled text. So as not to find one in the misspelling itself, it
-// leaves room for a root before an ending, and for a prefix before a verb.
+// Finds the longest part at the end of misspelled text, since one verb may end with another. So as
+// not to find one in the misspelling itself, it leaves room for a root before an ending.
 fn Tongue.last_piece(self, text: Str, has_root: Bool) -> Piece? {
   claim if result is some(piece) {
     piece.part is some(part) and piece.text == @spelling(part) and text.ends_with(piece.text)
   }
 
+  var longest: Piece? = none
   for part, spelling in @spellings {
+    invariant if longest is some(piece) {
+      piece.part is some(found) and piece.text == @spelling(found) and text.ends_with(piece.text)
+    }
+
     before = text.strip_suffix(spelling) else continue
     fits = if endings.has(part) {
       has_root or before.size >= shortest_root
@@ -218,10 +223,12 @@ fn Tongue.last_piece(self, text: Str, has_root: Bool) -> Piece? {
       part is :verb(_) and not has_root
     }
 
-    if fits { return Piece { text: spelling, part } }
+    if fits and spelling.size > (longest?.text.size else 0) {
+      longest = Piece { text: spelling, part }
+    }
   }
 
-  none
+  longest
 }
 
 fn has_root(pieces: [Piece]) -> Bool {
