@@ -58,7 +58,6 @@ pub fn words_of(line: Str) -> List<Text> {
   claim if is_plain { result == line.word_list() }
 
   words = split_at_spaces(line).map(word => bare(word))
-  prove if is_plain { words == line.word_list() }
   words.filter(word => word != "")
 }
 

@@ -367,6 +367,7 @@ pub proof fn speech_is_understood(tongue: Tongue, statement: Statement, joint: S
   require joint is "" | "-"
   claim tongue.understand(tongue.speak(statement, joint)) == statement
 
+  // An empty word would be lost between its spaces.
   grammar.no_word_is_empty(tongue.grammar, statement)
   words_are_typed(tongue, tongue.grammar.words(statement), tongue.speak(statement, joint))
 }
