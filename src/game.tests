@@ -190,3 +190,33 @@ test "but a reply with just one word left in English is marked" (seed: Int) {
   words[each(0..3)] = "cook"
   expect game.say(words.join(" ")).contains("That isn't a sentence") and game.has_slipped
 }
+
+const no_root_page =
+  " None of that is a noun or a verb of his. Type your reply, or notes, hint, skip, help or quit."
+
+// Returns the last page.
+fn Game.skip(edit self, questions: Int) -> Text {
+  var page = ""
+  for _ in 0..questions { page = @say("skip") }
+  page
+}
+
+test "a mistyped command isn't counted as a wrong reply" {
+  var game = Game(1)
+  _ = game.skip(2)
+  for line in ["hnt", "exit", "hint please", "I don't know", "us or"] {
+    expect game.say(line) == no_root_page
+  }
+
+  expect game.say("the cook loves the duke") == " He has no English. Say it in his tongue."
+  expect game.say("situs nodor sulan").starts_with(" Well said.")
+  expect game.skip(9).contains("You got 1 of 12")
+}
+
+test "but a misspelled word that contains a root is" {
+  var game = Game(1)
+  _ = game.skip(2)
+  expect game.say("sitxs").contains("XX  xs   doesn't mark the subject")
+  expect game.say("situs nodor sulan").starts_with(" Well said.")
+  expect game.skip(9).contains("You got 0 of 12")
+}
