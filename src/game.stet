@@ -316,6 +316,12 @@ pub fn Game.respond(edit self, line: Str) -> Page {
   claim @unaided == old @unaided
     or (@unaided == old @unaided + 1 and (old self).is_answered_by(line))
 
+  // When a reply is due, a line with no root in it changes nothing, unless it's a command to.
+  spec is_stray = old @finished % 3 == 2
+    and (old @puzzle).tongue.is_rootless(line)
+    and english.words_of(line) is not ["hint" | "skip" | "quit"]
+  claim if is_stray { identical(self, old self) }
+
   // The language and the answers don't change during a game.
   claim identical(@puzzle, old @puzzle)
 

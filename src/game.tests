@@ -1,4 +1,5 @@
 import unicode
+import ./grammar { Part }
 
 fn Game.say(edit self, line: Str) -> Text { @respond(line).lines.join(" ") }
 
@@ -219,4 +220,60 @@ test "but a misspelled word that contains a root is" {
   expect game.say("sitxs").contains("XX  xs   doesn't mark the subject")
   expect game.say("situs nodor sulan").starts_with(" Well said.")
   expect game.skip(9).contains("You got 0 of 12")
+}
+
+// A word of a stray line. A stump is a part without its last letter.
+type Scrap = part(Part) | stump(Part) | noise(Text)
+
+fn Game.line_of(self, scraps: [Scrap]) -> Text {
+  words = scraps.map(scrap => match scrap {
+    :part(part) => "{@puzzle.tongue.spelling(part)}"
+    :stump(part) => {
+      spelling = @puzzle.tongue.spelling(part)
+      "{spelling[..spelling.size - 1]}"
+    }
+    :noise(text) => "{text}"
+  })
+
+  words.join(" ")
+}
+
+fn Game.roots(self) -> List<Text> {
+  parts =
+    meaning.Noun.all.map(noun => Part.noun(noun)) + meaning.all_verbs().map(verb => Part.verb(verb))
+  parts.map(part => "{@puzzle.tongue.spelling(part)}")
+}
+
+test "a line with no root in it is never marked as a reply" (
+  seed: Int,
+  day: u8,
+  scraps: List<Scrap>,
+) {
+  start = Game { ..Game(seed), finished: Int(day) % 4 * 3 + 2 }
+  rootless = scraps.filter(scrap => {
+    word = tongue.without_hyphens(start.line_of([scrap])).lower_ascii()
+    not start.roots().any(root => word.contains(root))
+  })
+
+  var game = copy start
+  expect [
+    no_root_page,
+    " He has no English. Say it in his tongue.",
+    " That's a speech. One short sentence will do.",
+  ].has(game.say("hnt {start.line_of(rootless)}"))
+  expect game == start
+}
+
+test "any root gets a line marked, whether or not it has been heard, and however it's typed" (
+  seed: Int,
+) {
+  start = Game { ..Game(seed), finished: 2 }
+
+  // A root could be spelled "dukes", and that alone is a reply in English.
+  for root in start.roots().filter(root => not english.is_noun_or_verb(root)) {
+    for line in [root, "eh x{root}x", "{root[..1]}-{root[1..].upper_ascii()}"] {
+      var game = copy start
+      expect game.say(line).contains("XX") and game.has_slipped
+    }
+  }
 }

@@ -325,6 +325,13 @@ pub fn without_hyphens(line: Str) -> Text {
 // Returns a typed line's words. The player may put hyphens between the parts.
 pub fn typed_words(line: Str) -> List<Text> { english.words_of(without_hyphens(line)) }
 
+// No word of the line contains the root of any noun or verb.
+pub spec fn Tongue.is_rootless(self, line: Str) -> Bool {
+  every word in typed_words(line) {
+    every part: Part { not (part.is_root() and word.contains(@spelling(part))) }
+  }
+}
+
 // Splits each word of a typed line into pieces.
 pub fn Tongue.hear(self, line: Str) -> List<List<Piece>> {
   typed_words(line).map(word => @split(word))
