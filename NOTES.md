@@ -23,6 +23,8 @@
 5. My reply is accepted if it means what I was asked to say, and never otherwise.
 6. When I'm wrong, I'm told which part is wrong, and shown two examples that differ only in that.
 7. The same seed always gives the same puzzle.
+8. A line with none of the tongue's noun or verb roots never passes as a reply, and never costs me
+   a reply's point, unless it's the command `hint` or `skip`.
 
 ## Other rules
 - A reply may use any verb of the tone that's asked for, even one from a later day. A wrong reply
@@ -47,5 +49,7 @@
   mistake. Unreadable English, a reply in English and an overlong reply cost nothing.
 - A wrong reply counts as English if it isn't a sentence of the tongue, and has more of the game's
   nouns and verbs in English than in the tongue.
+- When a reply is due, a line in which no word contains a root is only told so, unless it's a
+  command, blank, English or overlong. Every noun's and verb's root counts, even one not yet heard.
 - A line with no words repeats the question, and costs nothing.
 - The end of input ends the game quietly, with exit code 0.

@@ -19,6 +19,10 @@ go wrong, each word part is marked, and you're pointed to two examples that isol
 
 Type an answer, or `notes`, `notes TEXT`, `hint`, `skip`, `help` or `quit`. Nothing is saved.
 
+When a reply is due, a line with none of his nouns or verbs in it, such as a mistyped command, isn't
+marked and costs nothing. But a stray word that happens to contain one of their roots is marked, and
+costs the point: with seed 1, `visit` contains `sit`, which means "cook".
+
 ## How far it's checked
 
 Proved, for calls that return:
@@ -34,6 +38,9 @@ Proved, for calls that return:
   Queen's words ask for that brief is only tested.
 - Likewise, a line that isn't blank or one of the commands above passes as a translation exactly when
   it's read as what was really said. Reading and writing English are only tested.
+- When a reply is due, a line that, once tidied, has no root in any word leaves the game just as it
+  was, unless it's `hint`, `skip` or `quit`. So it costs nothing, and doesn't pass. What it's told,
+  and that a wrong reply with a root is marked, are only tested.
 - Only a right answer scores, no point is taken back, and no line but `quit` quits the game. Which
   right answers score is only tested.
 - The two examples of a pair differ in one thing, or have subject and object exchanged, and that's

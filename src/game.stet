@@ -213,6 +213,9 @@ fn Game.check_reply(edit self, edit page: Page, line: Str) {
     }
     :rejected(none, _) if @is_english(line) =>
       page.paragraph("He has no English. Say it in his tongue.")
+    :rejected(_, _) if not @puzzle.tongue.has_root_in(line) => page.paragraph(
+      "None of that is a noun or a verb of his. Type your reply, or notes, hint, skip, help or quit."
+    )
     :rejected(meaning, marked) => {
       page.paragraph(
         if meaning is some(said) {
@@ -316,7 +319,7 @@ pub fn Game.respond(edit self, line: Str) -> Page {
   claim @unaided == old @unaided
     or (@unaided == old @unaided + 1 and (old self).is_answered_by(line))
 
-  // When a reply is due, a line with no root in it changes nothing, unless it's a command to.
+  // When a reply is due, a line with no root in it changes nothing, apart from three commands.
   spec is_stray = old @finished % 3 == 2
     and (old @puzzle).tongue.is_rootless(line)
     and english.words_of(line) is not ["hint" | "skip" | "quit"]
@@ -325,6 +328,7 @@ pub fn Game.respond(edit self, line: Str) -> Page {
   // The language and the answers don't change during a game.
   claim identical(@puzzle, old @puzzle)
 
+  proof tongue.no_sentence_is_rootless(@puzzle.tongue, line)
   var page = Page()
   if read_command(line) is some(command) and not @is_reply(line) {
     @obey(edit page, command)

@@ -332,6 +332,14 @@ pub spec fn Tongue.is_rootless(self, line: Str) -> Bool {
   }
 }
 
+// A root counts anywhere in a word, even where `split` wouldn't find it.
+pub fn Tongue.has_root_in(self, line: Str) -> Bool {
+  claim result == not @is_rootless(line)
+
+  roots = all_roots()
+  typed_words(line).any(word => roots.any(root => word.contains(@spelling(root))))
+}
+
 // Splits each word of a typed line into pieces.
 pub fn Tongue.hear(self, line: Str) -> List<List<Piece>> {
   typed_words(line).map(word => @split(word))
@@ -383,4 +391,17 @@ pub proof fn speech_is_understood(tongue: Tongue, statement: Statement, joint: S
 pub proof fn only_speech_is_understood(tongue: Tongue, statement: Statement, line: Str) {
   require tongue.understand(line) == statement
   claim typed_words(line).join(" ") == tongue.speak(statement)
+}
+
+// Every sentence has its subject's root, so a line with no root in it can't pass as a reply.
+pub proof fn no_sentence_is_rootless(tongue: Tongue, line: Str) {
+  claim tongue.understand(line) is none or not tongue.is_rootless(line)
+
+  if tongue.understand(line) is some(statement) {
+    spec word = tongue.grammar.noun_word(statement.subject, :subject)
+    prove tongue.grammar.words(statement).has(word)
+    prove word.first() == Part.noun(statement.subject.noun)
+    prove appears_at(tongue.spelled(word), tongue.spelling(word[0]), 0)
+    prove tongue.spelled(word).contains(tongue.spelling(word[0]))
+  }
 }
