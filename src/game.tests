@@ -277,3 +277,18 @@ test "any root gets a line marked, whether or not it has been heard, and however
     }
   }
 }
+
+test "a comma needs no space after it" {
+  var game = Game(1)
+  expect game.say("the cook,hates,the poet").starts_with(" Right.")
+  _ = game.skip(1)
+  expect game.say("situs,nodor,sulan").starts_with(" Well said.")
+  expect game.skip(9).contains("You got 2 of 12")
+}
+
+test "a comma inside a word splits it, as a space would" {
+  var game = Game { ..Game(1), finished: 2 }
+  marked = game.say("sit,us nodor sulan")
+  expect marked.contains("XX") and game.has_slipped
+  expect marked == game.say("sit us nodor sulan")
+}
