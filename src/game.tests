@@ -292,3 +292,45 @@ test "a comma inside a word splits it, as a space would" {
   expect marked.contains("XX") and game.has_slipped
   expect marked == game.say("sit us nodor sulan")
 }
+
+// Puts a comma in place of each space, unless that space's item in `is_kept` is true.
+fn with_commas(line: Str, is_kept: [Bool]) -> Text {
+  var text = ""
+  for at, stretch in line.split(' ').list() {
+    if at > 0 {
+      text.add(if is_kept.get(at - 1) == true { " " } else { "," })
+    }
+
+    text.add(stretch)
+  }
+
+  text
+}
+
+test "a comma in place of a space never changes what a line does" (
+  seed: Int,
+  question: u8,
+  scraps: List<Scrap>,
+  is_kept: List<Bool>,
+) {
+  start = Game { ..Game(seed), finished: Int(question) % 12 }
+  stray = start.line_of(scraps)
+  lines: List<Text> = [
+    start.right_line(),
+    start.wrong_line(),
+    english.write(start.answer()),
+    start.puzzle.tongue.speak(start.answer(), " "),
+    "“{start.right_line().replace(" ", "” - “")}”",
+    "la ".repeat(12),
+    " skip  ",
+    "notes loves the",
+    "notes {stray}",
+    stray,
+  ]
+
+  for line in lines {
+    var spaced = copy start, punctuated = copy start
+    expect punctuated.say(with_commas(line, is_kept)) == spaced.say(line)
+    expect punctuated == spaced
+  }
+}
