@@ -25,6 +25,7 @@
 7. The same seed always gives the same puzzle.
 8. A line with none of the tongue's noun or verb roots never passes as a reply, and never costs me
    a reply's point, unless it's the command `hint` or `skip`.
+9. A comma in place of a space never changes what a line does.
 
 ## Other rules
 - A reply may use any verb of the tone that's asked for, even one from a later day. A wrong reply
@@ -32,7 +33,7 @@
 - The tones are distinct: "does not love" isn't accepted for "hates", in a reply or a translation.
 - Word order is part of the grammar, so a reply in another order is wrong even if its endings are right.
 - Capitals, punctuation and symbols around words, and hyphens or dashes in a reply are ignored. Any
-  kind of space separates words, but punctuation alone doesn't.
+  kind of space separates words, and so does a comma (","), but no other punctuation does.
 - In English, "the" and agreement are optional, and where the interpreter has spoken, the opinion
   alone is enough.
 - In a few tongues "notes" is a word. When a reply is due, a whole sentence that begins with it is

@@ -31,8 +31,8 @@ Proved, for calls that return:
 - In every tongue, each word part has a spelling, and no two begin alike.
 - Any sentence that's spoken can be typed back, with or without hyphens between its parts, and means
   just what was meant. So no sentence has two meanings. No line is taken for a sentence unless, once
-  tidied, it has just that sentence's words. That tidying ignores capitals and the punctuation around
-  words, and nothing more, is only tested.
+  tidied, it has just that sentence's words. That tidying takes a comma for a space, and ignores
+  capitals and the punctuation around words, and nothing more, is only tested.
 - A reply leads to the next question exactly when it has the people, objects and tone of the day's
   brief, so an insult never passes for a compliment. Only `skip` moves on without one. That the
   Queen's words ask for that brief is only tested.

@@ -51,13 +51,15 @@ fn split_at_spaces(line: Str) -> List<Str> {
   if is_printable_ascii(line) { line.words().list() } else { unicode.words(line) }
 }
 
-// Returns a typed line's words, in lower case and without the punctuation around them.
+// Returns a typed line's words, in lower case and without the punctuation around them. A comma
+// separates them just as a space does.
 pub fn words_of(line: Str) -> List<Text> {
-  spec is_plain = is_printable_ascii(line)
-    and every word in line.word_list() { word.size > 0 and is_letters(word) }
-  claim if is_plain { result == line.word_list() }
+  spec spaced = line.replace(",", " ")
+  spec is_plain = is_printable_ascii(spaced)
+    and every word in spaced.word_list() { word.size > 0 and is_letters(word) }
+  claim if is_plain { result == spaced.word_list() }
 
-  words = split_at_spaces(line).map(word => bare(word))
+  words = split_at_spaces(line.replace(",", " ")).map(word => bare(word))
   words.filter(word => word != "")
 }
 
