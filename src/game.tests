@@ -334,3 +334,34 @@ test "a comma in place of a space never changes what a line does" (
     expect punctuated == spaced
   }
 }
+
+// The answer here is "My cooks dread your duke", and no example is translated with "dread".
+test "the notes have a verb that no example translates" {
+  var game = Game(0)
+  _ = game.skip(10)
+  verbs_and_question: List<Text> = [
+    "",
+    "Kind and rude verbs so far: love/hate, admire/despise, welcome/dread,",
+    "trust/suspect.",
+    "",
+    `In English, what does "tuzatuv dimav bumurikob" really mean?`,
+  ]
+
+  expect game.respond("notes dread").lines == verbs_and_question
+  lines = game.respond("notes").lines
+  expect lines[27].starts_with("  26* ") and lines[28..] == verbs_and_question
+}
+
+test "a search lists the verbs after its examples, if it's part of one of them" {
+  var game = Game(1)
+  expect game.respond("notes hate").lines[1..5] == [
+    "Your notes. Only the daughter's opinions (*) can be taken as they stand.",
+    "   7* nodus tinomor tubil  The duke hates the poet.",
+    "",
+    "Kind and rude verbs so far: love/hate.",
+  ]
+
+  cook = game.say("notes cook")
+  expect cook.contains("   2  ") and not cook.contains("verbs so far")
+  expect game.say("notes dread") == " Nothing in your notes has that. {game.say("")}"
+}
