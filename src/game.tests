@@ -365,3 +365,33 @@ test "a search lists the verbs after its examples, if it's part of one of them" 
   expect cook.contains("   2  ") and not cook.contains("verbs so far")
   expect game.say("notes dread") == " Nothing in your notes has that. {game.say("")}"
 }
+
+test "a search lists the verbs so far exactly when one of them contains it" {
+  var game = Game { ..Game(0), finished: each(0..12) }
+  pairs: List<Text> = ["love/hate", "admire/despise", "welcome/dread", "trust/suspect"]
+  so_far = pairs[..=game.finished / 3]
+  verbs = so_far.flat_map(pair => pair.split('/').list())
+  var searches: List<Text> = ["", "cook", "kind", "love/hate", "love hate", "Ha-Te"]
+  for word in pairs.flat_map(pair => pair.split('/').map(verb => "{verb}s")) {
+    for end in 1..=word.size {
+      for start in 0..end { searches.push_unique(word[start..end]) }
+    }
+  }
+
+  question = game.say("")
+  for search in searches {
+    lines = game.respond("notes {search}").lines
+    rows = lines.filter(line => line.starts_with("  "))
+    var expected = ""
+    if not rows.is_empty() {
+      expected += " Your notes. Only the daughter's opinions (*) can be taken as they stand. {rows.join(" ")} "
+    }
+
+    if verbs.any(verb => verb.contains(search.lower_ascii().replace("-", ""))) {
+      expected += " Kind and rude verbs so far: {so_far.join(", ")}. "
+    }
+
+    if expected == "" { expected = " Nothing in your notes has that. " }
+    expect lines.join(" ") == expected + question
+  }
+}

@@ -101,6 +101,13 @@ fn Player.decode(self, sentence: Str) -> Statement {
   meaning
 }
 
+// Returns the sentence for a meaning, which likewise has to be the only one.
+fn Player.compose(self, wanted: Statement) -> Text {
+  sentence = @theories[0].say(wanted) else panic("the examples have every part of the reply")
+  expect @theories.all(theory => theory.say(wanted) == sentence)
+  sentence
+}
+
 // Returns what the Queen asks for, with the latest verb or its opposite.
 fn Player.wanted_reply(self) -> Statement {
   orders = @text_after("The Queen whispers,")
@@ -140,8 +147,7 @@ fn Player.answer_aside(edit self) {
 
 fn Player.reply(edit self) {
   wanted = @wanted_reply()
-  sentence = @theories[0].say(wanted) else panic("the examples have every part of the reply")
-  expect @theories.all(theory => theory.say(wanted) == sentence)
+  sentence = @compose(wanted)
   @fish_for(sentence)
   response = @say(sentence)
   expect response.starts_with(" Well said.") and response.contains("=  {english.write(wanted)}")
@@ -172,4 +178,27 @@ test "the confession has just the examples that were flattered" {
 
   ending = player.text_after("what was really said:")
   expect ending.cut_text("You write").0.words().list() == expected.words().list()
+}
+
+// Returns the answer of a player who has forgotten every page, and asks for the notes.
+fn answer_from_notes(edit game: Game) -> Text {
+  lines = game.respond("notes").lines
+  clues = lines.filter_map(line => read_example(line)).map(((_, clue)) => clue)
+  theories = detective.theories(clues, has_negation: clues.any(clue => clue.translation.is_negated))
+  player = Player { game, lines, clues, theories }
+  if player.text().contains("The Queen whispers") { return player.compose(player.wanted_reply()) }
+
+  // The detective knows every English verb, but a person has to find this one on the page.
+  truth = player.decode(quotations(player.text_after("In English,"))[0])
+  expect player.text().contains(english.verb_text(truth.verb))
+  english.write(truth)
+}
+
+test "the notes alone are enough to answer each question" {
+  var game = Game(each(0..40))
+  while not game.is_over() {
+    answer = answer_from_notes(edit game)
+    verdict = game.respond(answer).lines[1]
+    expect verdict.starts_with("Right.") or verdict == "Well said."
+  }
 }
