@@ -19,7 +19,8 @@
 1. The interpreter never changes a person or an object, and I never hear an insult from him.
 2. The child's remarks are translated exactly.
 3. Every sentence follows the one grammar of its seed, and has only one meaning.
-4. I never have to guess: the examples that I've been shown settle every answer.
+4. I never have to guess: the examples that I've been shown settle every answer, and what `notes`
+   shows is enough to settle the question that's before me.
 5. My reply is accepted if it means what I was asked to say, and never otherwise.
 6. When I'm wrong, I'm told which part is wrong, and shown two examples that differ only in that.
 7. The same seed always gives the same puzzle.
@@ -36,6 +37,8 @@
   kind of space separates words, and so does a comma (","), but no other punctuation does.
 - In English, "the" and agreement are optional, and where the interpreter has spoken, the opinion
   alone is enough.
+- After its examples, `notes` lists the English verbs of the days so far. `notes TEXT` does so only if
+  one of those verbs contains TEXT, so "hate" finds them and "hates" doesn't.
 - In a few tongues "notes" is a word. When a reply is due, a whole sentence that begins with it is
   the reply, and any other line that begins with it is the command.
 - "My" and "your" are translated as they're spoken, and don't change with the speaker.

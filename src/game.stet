@@ -64,6 +64,7 @@ pub fn Game.new(seed: Int) -> Game { Game { seed, puzzle: puzzle.generate(seed) 
 fn Game.question_count(self) -> Int { @puzzle.audiences.size * Question.all.size }
 fn Game.audience(self) -> read Audience { @puzzle.audiences[@finished / Question.all.size] }
 fn Game.question(self) -> Question { Question.all[@finished % Question.all.size] }
+fn Game.topics_so_far(self) -> List<Topic> { Topic.all[..=Int(@audience().topic)] }
 
 pub fn Game.is_over(self) -> Bool { @has_quit or @finished == @question_count() }
 
@@ -169,7 +170,7 @@ fn Game.ask_again(self, edit page: Page) {
 }
 
 fn Game.explain_english(self, edit page: Page, problem: english.Unreadable) {
-  verbs = Topic.all[..=Int(@audience().topic)].map(topic => "{topic.kind}, {topic.rude}").join(", ")
+  verbs = @topics_so_far().map(topic => "{topic.kind}, {topic.rude}").join(", ")
   page.paragraph(match problem {
     :no_verb => "I found no opinion in that. The verbs so far are {verbs}."
     :not_a_phrase("") => "Say who has the opinion, and of what, as in \"the cook loves the pie\"."
@@ -238,14 +239,19 @@ fn Game.show_notes(self, edit page: Page, search: Str) {
       or english.write(examples[at].translation()).lower_ascii().contains(wanted)
   })
 
-  page.paragraph(
-    if found.is_empty() {
-      "Nothing in your notes has that."
-    } else {
-      "Your notes. Only the daughter's opinions (*) can be taken as they stand."
-    }
-  )
-  page.examples(@puzzle.tongue, examples, found)
+  if not found.is_empty() {
+    page.paragraph("Your notes. Only the daughter's opinions (*) can be taken as they stand.")
+    page.examples(@puzzle.tongue, examples, found)
+  }
+
+  // A question may need a verb that no example is translated with.
+  topics = @topics_so_far()
+  if topics.any(topic => topic.kind.contains(wanted) or topic.rude.contains(wanted)) {
+    verbs = topics.map(topic => "{topic.kind}/{topic.rude}").join(", ")
+    page.paragraph("Kind and rude verbs so far: {verbs}.")
+  } else if found.is_empty() {
+    page.paragraph("Nothing in your notes has that.")
+  }
 }
 
 // Each hint shows the next pair that the answer depends on, and after the last they start again.
