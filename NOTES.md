@@ -1,34 +1,28 @@
 # Notes
 
 ## Open questions
-- SPEC.md doesn't say whether the interpreter touches an opinion that is kind but lukewarm, such as
-  "does not hate". Here he does: every opinion comes out as plain praise.
-- SPEC.md doesn't say what a reply should mean. Here the player is told who thinks what of whom, and
-  in what tone, and chooses the verb.
-- Does a meaning count as established if it can only be deduced? In about three games in four, the
-  child says "does not welcome" or "does not trust", and no example is translated with "dread" or
-  with "suspect". The player gets that root by elimination, from the day's list of opinions. She
-  could always use the rude verb instead, but that would change those seeds' puzzles.
-- Should every mistake have a pair of its own? A surplus root has none (see below), and any mistake
-  in the order of three endings gets the pair that adds the plural, which shows all three in order.
-  More pairs would mean longer days, and would change every seed's puzzle.
-- Should the search be spelled so that no reply can look like it, as in `/notes`? In about two seeds
-  in a million, a misspelled reply that begins with "notes" is searched for and not marked.
+- On day 1, should `notes` say that no verb is negated yet? Only that day's opening rules it out, and
+  without it a verb that the child hasn't said could be "does not love". The ticket gave the notes'
+  exact words, so rule 4 counts on a player not supposing a negation that no example has shown.
 
 ## Rules that must always hold
 1. The interpreter never changes a person or an object, and I never hear an insult from him.
 2. The child's remarks are translated exactly.
 3. Every sentence follows the one grammar of its seed, and has only one meaning.
 4. I never have to guess: the examples that I've been shown settle every answer, and what `notes`
-   shows is enough to settle the question that's before me.
+   shows is enough to settle the question that's before me. A meaning that follows by elimination is
+   established, even if no example is translated with it.
 5. My reply is accepted if it means what I was asked to say, and never otherwise.
-6. When I'm wrong, I'm told which part is wrong, and shown two examples that differ only in that.
+6. When I'm wrong, I'm told which part is wrong, and shown two examples that differ only in that. A
+   surplus root, or a misordering of three endings, needs no pair of its own.
 7. The same seed always gives the same puzzle.
 8. A line with none of the tongue's noun or verb roots never passes as a reply, and never costs me
    a reply's point, unless it's the command `hint` or `skip`.
 9. A comma in place of a space never changes what a line does.
 
 ## Other rules
+- The interpreter makes every opinion plain praise, even a lukewarm one such as "does not hate".
+- A reply's people, objects and tone are given, and the player chooses the verb.
 - A reply may use any verb of the tone that's asked for, even one from a later day. A wrong reply
   is marked against the nearest right one, but the marks never ask for a verb that hasn't been heard.
 - The tones are distinct: "does not love" isn't accepted for "hates", in a reply or a translation.
@@ -39,12 +33,13 @@
   alone is enough.
 - After its examples, `notes` lists the English verbs of the days so far. `notes TEXT` does so only if
   one of those verbs contains TEXT, so "hate" finds them and "hates" doesn't.
-- In a few tongues "notes" is a word. When a reply is due, a whole sentence that begins with it is
-  the reply, and any other line that begins with it is the command.
+- The search is spelled `notes`, though in a few tongues that's a word. When a reply is due, a whole
+  sentence that begins with it is the reply, and any other line that begins with it is the command.
 - "My" and "your" are translated as they're spoken, and don't change with the speaker.
 - Where the mistake is a part that shouldn't be there, and it's nonsense, a surplus root or hasn't
   been heard yet, no pair can isolate it. The player is shown a pair for that word's root, role or
   negation instead.
+- Any mistake in the order of three endings gets the pair that adds the plural, which shows all three.
 - A slip that happens to spell other parts, or to contain another verb, is marked as a choice of those.
 - Every mistake names its pair by number, and the first three pairs are printed.
 - A reply of more than 11 words or 100 letters isn't marked.
