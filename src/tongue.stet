@@ -400,7 +400,6 @@ pub proof fn no_sentence_is_rootless(tongue: Tongue, line: Str) {
   if tongue.understand(line) is some(statement) {
     spec word = tongue.grammar.noun_word(statement.subject, :subject)
     prove tongue.grammar.words(statement).has(word)
-    prove word.first() == Part.noun(statement.subject.noun)
     prove appears_at(tongue.spelled(word), tongue.spelling(word[0]), 0)
     prove tongue.spelled(word).contains(tongue.spelling(word[0]))
   }
