@@ -1,30 +1,39 @@
 # Notes
 
 ## Open questions
-- On day 1, should `notes` say that no verb is negated yet? Only that day's opening rules it out, and
-  without it a verb that the child hasn't said could be "does not love". The ticket gave the notes'
-  exact words, so rule 4 counts on a player not supposing a negation that no example has shown.
+- Should the hard game have sentences of its own? By the grammar, a day's examples fit either root
+  being the kind one. But they're the ordinary game's, whose habits a regular could learn: from day
+  2, if both new roots are heard without negation, the one that's also negated is the kind one, and
+  otherwise the one that's only heard negated is. The ticket asks for the same sentences, so they stay.
+- In the hard game, should `skip` still say "The daughter sighs, and spells it out for you"? She has
+  been told not to repeat things, but the line promises nothing, so it's as in the ordinary game.
 
 ## Rules that must always hold
 1. The interpreter never changes a person or an object, and I never hear an insult from him.
-2. The child's remarks are translated exactly.
+2. The child's remarks are translated exactly, and her count is always true.
 3. Every sentence follows the one grammar of its seed, and has only one meaning.
-4. I never have to guess: the examples that I've been shown settle every answer, and what `notes`
-   shows is enough to settle the question that's before me. A meaning that follows by elimination is
-   established, even if no example is translated with it.
+4. I never have to guess: the examples and tallies that I've been shown settle every answer, and what
+   `notes` shows is enough to settle the question that's before me. A meaning that follows by
+   elimination is established, even if no example is translated with it.
 5. My reply is accepted if it means what I was asked to say, and never otherwise.
 6. When I'm wrong, I'm told which part is wrong, and shown two examples that differ only in that. A
    surplus root, or a misordering of three endings, needs no pair of its own.
-7. The same seed always gives the same puzzle.
+7. The same seed always gives the same puzzle, and the same hard game. The two have the same tongue,
+   the same sentences on each day, and the same questions.
 8. A line with none of the tongue's noun or verb roots never passes as a reply, and never costs me
    a reply's point, unless it's the command `hint` or `skip`.
 9. A comma in place of a space never changes what a line does.
+10. In the hard game, the examples and tallies so far settle what every example really means. Without
+    its tally, a day's examples never settle which of its two new roots is the kind one.
 
 ## Other rules
 - The interpreter makes every opinion plain praise, even a lukewarm one such as "does not hate".
 - A reply's people, objects and tone are given, and the player chooses the verb.
-- A reply may use any verb of the tone that's asked for, even one from a later day. A wrong reply
-  is marked against the nearest right one, but the marks never ask for a verb that hasn't been heard.
+- In the ordinary game, a reply may use any verb of the tone that's asked for, even one from a later
+  day. In the hard game, it must use one of the two verbs that are new that day, and any other verb's
+  root is marked, with the pair for those two.
+- A wrong reply is marked against the nearest right one, but the marks never ask for a verb that
+  hasn't been heard.
 - The tones are distinct: "does not love" isn't accepted for "hates", in a reply or a translation.
 - Word order is part of the grammar, so a reply in another order is wrong even if its endings are right.
 - Capitals, punctuation and symbols around words, and hyphens or dashes in a reply are ignored. Any
@@ -33,6 +42,15 @@
   alone is enough.
 - After its examples, `notes` lists the English verbs of the days so far. `notes TEXT` does so only if
   one of those verbs contains TEXT, so "hate" finds them and "hates" doesn't.
+- After the verbs, a bare `notes` says that no verb is negated yet, or from which example one may be.
+- Between its examples and the verbs, `notes` prints each tally that names an example which it lists,
+  earliest first. It doesn't search a tally's own words.
+- In the hard game, each day's examples are shuffled afresh, so any of them may come last.
+- A tally names three different examples so far, and one or two of them are unkind. From day 2, at
+  least one has an earlier day's verb, and at least one is negated. One example may be both.
+- If a new root is only ever heard negated, I can't tell that its marker isn't part of the root. That
+  day's tally rules this out too, even in a tongue where the marker is a word of its own.
+- A pair for a verb's root is followed by the tally of that verb's day. No other pair has one.
 - The search is spelled `notes`, though in a few tongues that's a word. When a reply is due, a whole
   sentence that begins with it is the reply, and any other line that begins with it is the command.
 - "My" and "your" are translated as they're spoken, and don't change with the speaker.
