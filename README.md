@@ -18,7 +18,8 @@ go wrong, each word part is marked, and you're pointed to two examples that isol
     tmp/main --seed 1    # the one above
 
 Type an answer, or `notes`, `notes TEXT`, `hint`, `skip`, `help` or `quit`. Nothing is saved.
-Your notes have every example so far, and each day's kind and rude verbs in English.
+Your notes have every example so far and each day's kind and rude verbs in English, and say from
+which example a verb may be negated.
 
 When a reply is due, a line with none of his nouns or verbs in it, such as a mistyped command, isn't
 marked and costs nothing. But a stray word that happens to contain one of their roots is marked, and
@@ -55,7 +56,7 @@ Only tested, besides what's named above:
 - That the examples leave no other answer possible. For 100 seeds, a solver that sees only the
   sentences and their translations tries every language of this shape that fits them. It also wins
   whole games from the printed pages, and checks that none of them gives an answer away. For 40
-  seeds, it wins from `notes` alone, supposing that no verb is negated until an example shows one.
+  seeds, it wins from `notes` alone.
 - That marks name the right part, and say what it really does. Each part of a reply is left out,
   doubled in every place and misspelled, and the marks have to blame that slip alone.
 - That making a puzzle succeeds, that no input causes a panic, and the rest of the dialogue and scoring.

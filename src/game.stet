@@ -6,7 +6,7 @@ import ./evidence { lessons_in }
 import ./marks { Mark }
 import ./meaning { Statement, Topic }
 import ./page { Page }
-import ./puzzle { Audience, Puzzle }
+import ./puzzle { Audience, Puzzle, Stage }
 import ./reading
 import ./reply
 import ./story
@@ -231,6 +231,11 @@ fn Game.check_reply(edit self, edit page: Page, line: Str) {
   }
 }
 
+fn Game.negation_note(self) -> Text {
+  if @audience().stage is :gate { return "No verb is negated yet." }
+  "From example {@puzzle.audiences[Int(Stage.banquet)].first_new + 1} on, a verb may be negated."
+}
+
 fn Game.show_notes(self, edit page: Page, search: Str) {
   examples = @audience().examples
   wanted = tongue.without_hyphens(search)
@@ -252,6 +257,8 @@ fn Game.show_notes(self, edit page: Page, search: Str) {
   } else if found.is_empty() {
     page.paragraph("Nothing in your notes has that.")
   }
+
+  if search.is_empty() { page.paragraph(@negation_note()) }
 }
 
 // Each hint shows the next pair that the answer depends on, and after the last they start again.

@@ -339,17 +339,17 @@ test "a comma in place of a space never changes what a line does" (
 test "the notes have a verb that no example translates" {
   var game = Game(0)
   _ = game.skip(10)
-  verbs_and_question: List<Text> = [
+  verbs: List<Text> = [
     "",
     "Kind and rude verbs so far: love/hate, admire/despise, welcome/dread,",
     "trust/suspect.",
-    "",
-    `In English, what does "tuzatuv dimav bumurikob" really mean?`,
   ]
 
-  expect game.respond("notes dread").lines == verbs_and_question
+  negation: List<Text> = ["", "From example 8 on, a verb may be negated."]
+  question: List<Text> = ["", `In English, what does "tuzatuv dimav bumurikob" really mean?`]
+  expect game.respond("notes dread").lines == verbs + question
   lines = game.respond("notes").lines
-  expect lines[27].starts_with("  26* ") and lines[28..] == verbs_and_question
+  expect lines[27].starts_with("  26* ") and lines[28..] == verbs + negation + question
 }
 
 test "a search lists the verbs after its examples, if it's part of one of them" {
@@ -391,7 +391,31 @@ test "a search lists the verbs so far exactly when one of them contains it" {
       expected += " Kind and rude verbs so far: {so_far.join(", ")}. "
     }
 
+    if search == "" {
+      expected += if game.finished < 3 {
+        " No verb is negated yet. "
+      } else {
+        " From example 8 on, a verb may be negated. "
+      }
+    }
+
     if expected == "" { expected = " Nothing in your notes has that. " }
     expect lines.join(" ") == expected + question
+  }
+}
+
+test "on day 1, the notes say that no verb is negated, but a search doesn't" {
+  var game = Game(1)
+  expect game.say("notes").ends_with("love/hate.  No verb is negated yet. {game.say("")}")
+  expect not game.say(each("notes hate", "notes negated")).contains("negated")
+}
+
+test "later, they name day 2's first example" (seed: Int) {
+  var game = Game(seed)
+  listed = game.skip(3).cut_text("as the interpreter tells it:").1 else panic("day 2 has begun")
+  first = listed.trim().cut(' ').0
+  while not game.is_over() {
+    expect game.say("notes").contains(" From example {first} on, a verb may be negated. ")
+    _ = game.skip(1)
   }
 }

@@ -184,7 +184,7 @@ test "the confession has just the examples that were flattered" {
 fn answer_from_notes(edit game: Game) -> Text {
   lines = game.respond("notes").lines
   clues = lines.filter_map(line => read_example(line)).map(((_, clue)) => clue)
-  theories = detective.theories(clues, has_negation: clues.any(clue => clue.translation.is_negated))
+  theories = detective.theories(clues, has_negation: not lines.has("No verb is negated yet."))
   player = Player { game, lines, clues, theories }
   if player.text().contains("The Queen whispers") { return player.compose(player.wanted_reply()) }
 
