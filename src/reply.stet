@@ -264,7 +264,7 @@ fn Comparison.mark(self) -> List<Mark> {
 }
 
 // Marks the words against the right reply that's nearest to them. That may have any verb that the
-// player tried, so long as there's a pair for each mistake.
+// player tried, so long as the brief allows it and there's a pair for each mistake.
 fn fairest_marks(language: Tongue, audience: Audience, words: [Typed]) -> List<Mark> {
   var topics = List<Topic>()
   for piece in words.flat_map(word => word) {
@@ -274,6 +274,7 @@ fn fairest_marks(language: Tongue, audience: Audience, words: [Typed]) -> List<M
   topics.push_unique(audience.topic)
   examples = audience.examples
   markings = topics
+    .filter(topic => audience.brief.allows(topic))
     .map(topic => audience.brief.on_topic(topic))
     .map(target => Comparison { language, words, target, examples }.mark())
     .filter(marked => marks.lessons_to_review(marked).all(lesson => teaches(examples, lesson)))

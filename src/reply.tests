@@ -466,3 +466,37 @@ test "however many parts of a noun are misspelled, the rest are found" (
     if not expected.is_empty() { expect setting.lessons_for(spellings) == expected }
   }
 }
+
+fn strict_setting(seed: Int, stage: Stage) -> Setting {
+  var setting = setting_of(seed, stage)
+  setting.audience.brief.topic = setting.audience.topic
+  setting
+}
+
+test "if the day's verb is asked for, any other is one mistake" (seed: Int, stage: Stage) {
+  setting = strict_setting(seed, stage)
+  right = setting.audience.model_reply()
+  expect setting.judge_words(setting.right_words()) == :accepted(right)
+  for verb in meaning.all_verbs().filter(verb => verb != right.verb) {
+    expect setting.mistakes_in(Statement { ..right, verb })
+      == [(:wrong(:verb(right.verb)), :topic(setting.audience.topic))]
+  }
+}
+
+test "and it's marked as well as any other slip" (seed: Int, stage: Stage, topic: Topic) {
+  setting = strict_setting(seed, stage)
+  if topic == setting.audience.topic { return }
+  wanted = Part.verb(setting.audience.model_reply().verb)
+  said = setting.language.grammar.words(setting.audience.brief.on_topic(topic))
+  for at, word in said {
+    for place, part in word {
+      if part is :verb(_) { continue }
+      var words = copy said
+      _ = words[at].remove(place)
+      found = mistakes(setting.judge_words(words))
+      expect found.size == 2
+      expect found.has((:wrong(wanted), lesson_of(wanted)))
+      expect found.has((:missing(part), lesson_of(part)))
+    }
+  }
+}

@@ -54,5 +54,6 @@ pub fn instructions(brief: Brief) -> Text {
   }
 
   think = if brief.subject.is_plural { "think" } else { "thinks" }
-  "The Queen whispers, \"{order}\" In his tongue, say what \"{english.phrase_text(brief.subject)}\" {think} of \"{english.phrase_text(brief.object)}\". {method}"
+  limit = if brief.topic is none { "" } else { " It must be one of today's verbs." }
+  "The Queen whispers, \"{order}\" In his tongue, say what \"{english.phrase_text(brief.subject)}\" {think} of \"{english.phrase_text(brief.object)}\". {method}{limit}"
 }
