@@ -1,16 +1,21 @@
-// A player who sees only the sentences and their translations, and tries every language that could
-// explain them. It knows nothing of how roots and endings are spelled, or of how pairs are chosen,
-// and it calls nothing in grammar.stet, tongue.stet or evidence.stet.
-import ./meaning { Noun, Owner, Phrase, Statement, all_verbs }
+// A player who sees only the sentences, their translations and any tallies, and tries every
+// language that could explain them. It knows nothing of how roots and endings are spelled, or of
+// how pairs and tallies are chosen, and it calls nothing in grammar.stet, tongue.stet,
+// evidence.stet or tally.stet.
+import ./meaning { Noun, Owner, Phrase, Statement, Topic, all_verbs }
 
 pub data Clue { sentence: Text, translation: Statement, is_from_child: Bool }
+
+// Of the clues at these positions, exactly this many are unkind.
+pub data Count { positions: List<Int>, unkind: Int }
 
 // One possible language. Each order is a string of initials, and a marker of negation may hold a
 // space.
 pub data Theory { word_order: Text, ending_order: Text, negation: Text, spellings: Map<Text, Text> }
 
-// A stretch of a sentence, and each list of named parts that it might be spelling.
-data Equation { text: Text, options: List<List<Text>> }
+// A stretch of a sentence, and each list of named parts that it might be spelling. Only a verb's
+// has a topic.
+data Equation { text: Text, options: List<List<Text>>, topic: Topic? }
 
 fn noun_parts(theory: Theory, phrase: Phrase, role: Str) -> List<Text> {
   var parts: List<Text> = [phrase.noun.name]
@@ -58,7 +63,8 @@ fn equations_of(theory: Theory, clue: Clue, has_negation: Bool) -> List<Equation
         .map(opinion => verb_parts(theory, opinion))
     }
 
-    equations.push(Equation { text: words[..size].join(" "), options })
+    topic: Topic? = if initial == 'v' { clue.translation.verb.topic } else { none }
+    equations.push(Equation { text: words[..size].join(" "), options, topic })
     words.remove_range(0, size)
   }
 
@@ -86,33 +92,65 @@ fn fit(theory: Theory, parts: [Text], text: Str, edit found: List<Theory>) {
   }
 }
 
-fn theories_of_shape(shape: Theory, clues: [Clue], has_negation: Bool) -> List<Theory> {
-  var theories: List<Theory> = [shape]
+fn Theory.allows(self, count: Count, clues: [Clue], has_negation: Bool) -> Bool {
+  var least = 0, most = 0
+  for at in count.positions {
+    are_unkind = possible_opinions(clues[at].translation, has_negation)
+      .filter(opinion => @say(opinion) == clues[at].sentence)
+      .map(opinion => if opinion.verb.is_kind {
+        opinion.is_negated
+      } else {
+        not opinion.is_negated
+      })
 
-  // The plainest evidence goes first, which only keeps the list short.
-  for clue in clues.sorted_by(clue => (not clue.is_from_child, clue.sentence.size)) {
-    if theories.is_empty() { break }
-    for equation in equations_of(shape, clue, has_negation) {
-      var found = List<Theory>()
-      for theory in theories {
-        for parts in equation.options { fit(theory, parts, equation.text, edit found) }
-      }
+    if not are_unkind.has(false) { least += 1 }
+    if are_unkind.has(true) { most += 1 }
+  }
 
-      theories = found
+  least <= count.unkind <= most
+}
+
+// Keeps the theories that can be extended to fit the equations.
+fn solve(edit theories: List<Theory>, equations: [Equation]) {
+  for equation in equations.sorted_by(equation => (equation.options.size, equation.text.size)) {
+    var found = List<Theory>()
+    for theory in theories {
+      for parts in equation.options { fit(theory, parts, equation.text, edit found) }
     }
+
+    theories = found
+  }
+}
+
+// The nouns go first, and then a topic at a time, which only keeps the list short.
+fn theories_of_shape(
+  shape: Theory,
+  clues: [Clue],
+  has_negation: Bool,
+  counts: [Count],
+) -> List<Theory> {
+  equations = clues.flat_map(clue => equations_of(shape, clue, has_negation))
+  var theories: List<Theory> = [shape]
+  solve(edit theories, equations.filter(equation => equation.topic is none))
+  for topic in Topic.all {
+    solve(edit theories, equations.filter(equation => equation.topic == topic))
+    usable = counts.filter(
+      count => count.positions.all(at => Int(clues[at].translation.verb.topic) <= Int(topic))
+    )
+    theories.retain(theory => usable.all(count => theory.allows(count, clues, has_negation)))
   }
 
   theories
 }
 
-// Returns every language that explains all the clues.
-pub fn theories(clues: [Clue], has_negation: Bool) -> List<Theory> {
+// Returns every language that explains all the clues and counts.
+pub fn theories(clues: [Clue], has_negation: Bool, counts: [Count] = []) -> List<Theory> {
   var found = List<Theory>()
   for word_order in ["svo", "sov", "vso", "vos", "osv", "ovs"] {
     for ending_order in ["nor", "nro", "onr", "orn", "rno", "ron"] {
       for negation in ["before", "after", "both"] {
         shape = Theory { word_order, ending_order, negation, spellings: Map() }
-        found.append(theories_of_shape(shape, clues, has_negation))
+        found.append(theories_of_shape(shape, clues, has_negation, counts))
       }
     }
   }

@@ -3,8 +3,11 @@ import ./meaning { Noun, Owner, Phrase, Statement, Topic }
 
 pub type Speaker = ambassador | child
 
-// `statement` is what was really said.
-pub data Example { speaker: Speaker, statement: Statement }
+pub data Example {
+  speaker: Speaker,
+  statement: Statement,                 // what was really said
+  is_settled_by_tallies: Bool = false,  // true throughout the hard game, even if no tally names it
+}
 
 // Something that a pair of examples can teach.
 pub type Lesson =
@@ -86,12 +89,13 @@ fn phrases_contrast(lesson: Lesson, shown: Phrase, other: Phrase) -> Bool {
   }
 }
 
-// The same, for examples. Only the child can be believed about an opinion. Any other lesson takes
-// two of the ambassador's remarks, so that their translations also differ in nothing else.
+// The same, for examples. Only the child can be believed about an opinion, whether she speaks or
+// counts. Any other lesson takes two of the ambassador's remarks, so that their translations also
+// differ in nothing else.
 fn examples_contrast(lesson: Lesson, shown: Example, other: Example) -> Bool {
   a = shown.statement
   b = other.statement
-  is_vouched_for = shown.speaker is :child
+  is_vouched_for = shown.speaker is :child or shown.is_settled_by_tallies
   is_one_voice = shown.speaker is :ambassador and other.speaker is :ambassador
   match lesson {
     :topic(topic) => is_vouched_for
@@ -162,14 +166,15 @@ pub fn isolates(lesson: Lesson, a: Example, b: Example) -> Bool {
       and differ_as_named(lesson, a.translation(), b.translation())
   }
 
-  // The player is told which of the two is the negated one.
-  claim if result and lesson is :negation {
+  // Where there are no tallies, the player is told which of the two is the negated one.
+  spec has_tallies = a.is_settled_by_tallies or b.is_settled_by_tallies
+  claim if result and lesson is :negation and not has_tallies {
     a.translation().is_negated != b.translation().is_negated
   }
 
   // The player is never left to take the interpreter's word for an opinion.
   claim if result and opinion_differences(a.statement, b.statement) > 0 {
-    a.speaker is :child or b.speaker is :child
+    a.speaker is :child or b.speaker is :child or has_tallies
   }
 
   examples_contrast(lesson, a, b) or examples_contrast(lesson, b, a)

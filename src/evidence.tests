@@ -40,6 +40,16 @@ test "the interpreter alone can't teach an opinion" {
   expect not isolates(:negation, praise, ambassador("cook does not love pie"))
 }
 
+test "but he can where there are tallies" {
+  [praise, insult, snub] = ["loves", "hates", "does not love"].map(opinion => Example {
+    ..ambassador("cook {opinion} pie"),
+    is_settled_by_tallies: true,
+  }) else panic("there are three")
+
+  expect isolates(:topic(:affection), praise, insult) and isolates(:negation, praise, snub)
+  expect not isolates(each(Lesson.topic(:affection), Lesson.negation), insult, snub)
+}
+
 test "two changes at once isolate nothing" (lesson: Lesson) {
   other =
     ambassador(each("cooks love wig", "duke hates pie", "my cooks love pie", "pie hates cook"))

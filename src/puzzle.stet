@@ -2,7 +2,11 @@
 import random
 import ./evidence { Example, Lesson, Speaker, isolates, lessons_in, teaches }
 import ./meaning { Brief, Noun, Owner, Phrase, Role, Statement, Tone, Topic }
+import ./tally { Tally, fair_tallies }
 import ./tongue { Tongue }
+
+// In the hard game, the child translates nothing, and only counts.
+pub type Mode = ordinary | hard
 
 // The audiences, in order, with the number of nouns that each brings in and the tone of its reply.
 pub table Stage | people: Size | things: Size | reply_tone: Tone {
@@ -29,9 +33,10 @@ pub data Audience {
   remark: Statement,        // The interpreter translates this one,
   aside: Statement,         // but not this one.
   brief: Brief,
+  tallies: List<Tally> = [],  // in the hard game, one for each day so far, earliest first
 }
 
-pub data Puzzle { tongue: Tongue, audiences: List<Audience> }
+pub data Puzzle { mode: Mode, tongue: Tongue, audiences: List<Audience> }
 
 // Returns one of the replies that meet the brief.
 pub fn Audience.model_reply(self) -> Statement { @brief.on_topic(@topic) }
@@ -190,8 +195,30 @@ fn Author.audience(edit self, stage: Stage, topic: Topic, new_nouns: [Noun]) -> 
   audience
 }
 
-// It uses no port, so nothing but the seed decides the puzzle.
-pub fn generate(seed: Int) -> Puzzle uses nothing {
+fn as_hard(example: Example) -> Example {
+  Example { speaker: :ambassador, statement: example.statement, is_settled_by_tallies: true }
+}
+
+// Gives the child's remarks to the ambassador, and adds her tallies.
+fn harden(edit rng: random.Rng, ordinary: [Audience]) -> List<Audience> {
+  var audiences = List<Audience>(), examples = List<Example>(), tallies = List<Tally>()
+  for audience in ordinary {
+    // Her remarks came last, which would give them away.
+    var heard = audience.examples[audience.first_new..].map(as_hard)
+    rng.shuffle(edit heard)
+    examples.append(heard)
+
+    choices = fair_tallies(examples, audience.topic, is_first_day: audience.stage is :gate)
+    tallies.push(rng.choice(choices) else panic("some three examples settle each day's roots"))
+    brief = Brief { ..audience.brief, topic: audience.topic }
+    audiences.push(Audience { ..audience, examples, brief, tallies })
+  }
+
+  audiences
+}
+
+// It uses no port, so nothing but the seed and the mode decides the puzzle.
+pub fn generate(seed: Int, mode: Mode = :ordinary) -> Puzzle uses nothing {
   var rng = random.new(seed)
   language = tongue.invent(edit rng)
   var people = Noun.all.filter(noun => noun.is_person)
@@ -206,5 +233,7 @@ pub fn generate(seed: Int) -> Puzzle uses nothing {
     audiences.push(author.audience(stage, Topic.all[at], new_nouns))
   }
 
-  Puzzle { tongue: language, audiences }
+  // The hard game's draws come last, so that it has the ordinary game's sentences and questions.
+  if mode is :hard { audiences = harden(edit author.rng, audiences) }
+  Puzzle { mode, tongue: language, audiences }
 }

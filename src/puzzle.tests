@@ -1,10 +1,13 @@
-import ./detective { Clue, possible_opinions }
+import ./detective { Clue, Count, possible_opinions }
 
 fn answers(audience: Audience) -> List<Statement> {
   [audience.remark, audience.aside, audience.model_reply()]
 }
 
-test "a seed always gives the same puzzle" (seed: Int) { expect generate(seed) == generate(seed) }
+test "a seed always gives the same puzzle" (seed: Int) {
+  mode = each(Mode.all)
+  expect generate(seed, mode) == generate(seed, mode)
+}
 
 test "different seeds give different puzzles" {
   openings = List.filled_by(50, seed => {
@@ -89,4 +92,78 @@ test "without the child, they don't" {
   audience = puzzle.audiences[0]
   flattery = audience.examples.filter(example => example.speaker is :ambassador)
   expect not is_settled(puzzle.tongue, audience, flattery)
+}
+
+fn new_statements(audience: Audience) -> List<Statement> {
+  audience.examples[audience.first_new..].map(example => example.statement)
+}
+
+test "a hard game has its seed's tongue, sentences and questions, but no child" (seed: Int) {
+  (ordinary, hard) = (generate(seed), generate(seed, :hard))
+  expect hard.tongue == ordinary.tongue and hard.audiences.size == ordinary.audiences.size
+  var heard = List<Example>(), counted = List<Tally>()
+  for day, audience in hard.audiences {
+    usual = ordinary.audiences[day]
+    expect answers(audience) == answers(usual)
+    expect audience.examples.size == usual.examples.size
+    expect Set.of(new_statements(audience)) == Set.of(new_statements(usual))
+    expect audience.examples.all(example => example.speaker is :ambassador)
+    expect audience.is_fair()
+    expect audience.examples[..audience.first_new] == heard
+    expect audience.tallies.size == day + 1 and audience.tallies[..day] == counted
+    heard = audience.examples
+    counted = audience.tallies
+  }
+}
+
+test "both counts come up on each day, and her former remarks are as often early as late" {
+  var counts = Set<(Int, Int)>(), early = [0; 4], late = [0; 4]
+  for seed in 0..200 {
+    ordinary = generate(seed)
+    for day, audience in generate(seed, :hard).audiences {
+      counts.add((day, audience.tallies[day].unkind_count(audience.examples)))
+      hers = ordinary.audiences[day].examples.last() else panic("she speaks last")
+      listed = new_statements(audience)
+      if listed.first_items(listed.size / 2).has(hers.statement) { early[day] += 1 }
+      if listed.last_items(listed.size / 2).has(hers.statement) { late[day] += 1 }
+    }
+  }
+
+  for day in 0..4 {
+    expect counts.has((day, 1)) and counts.has((day, 2))
+    expect early[day] >= 70 and late[day] >= 70
+  }
+}
+
+fn hard_theories(language: Tongue, audience: Audience, tallies: [Tally]) -> List<detective.Theory> {
+  counts = tallies.map(tally => Count {
+    positions: tally.positions.map(at => Int(at)),
+    unkind: tally.unkind_count(audience.examples),
+  })
+
+  detective.theories(clues(language, audience.examples), audience.stage is not :gate, counts)
+}
+
+test "the tallies settle every example and answer" {
+  puzzle = generate(each(0..100), :hard)
+  for audience in puzzle.audiences {
+    theories = hard_theories(puzzle.tongue, audience, audience.tallies)
+    expect not theories.is_empty()
+    for truth in audience.examples.map(example => example.statement) + answers(audience) {
+      for opinion in possible_opinions(truth, audience.stage is not :gate) {
+        expect theories.all(theory => theory.say(opinion) == puzzle.tongue.speak(opinion))
+      }
+    }
+  }
+}
+
+test "without its tally, either of a day's roots could be the kind one" {
+  puzzle = generate(each(0..40), :hard)
+  for day, audience in puzzle.audiences {
+    theories = hard_theories(puzzle.tongue, audience, audience.tallies[..day])
+    for is_kind in [false, true] {
+      root = puzzle.tongue.spelling(:verb(meaning.Verb { topic: audience.topic, is_kind }))
+      expect theories.any(theory => theory.spellings.get(audience.topic.kind) == root)
+    }
+  }
 }
