@@ -67,7 +67,8 @@ pub fn add(edit page: Page, puzzle: Puzzle, unaided: Int, question_count: Int) {
   last = puzzle.audiences.last() else panic("a puzzle has audiences")
   add_confession(edit page, last.examples)
   add_grammar(edit page, puzzle.tongue)
+  you = if puzzle.mode is :hard { "In the hard game, you" } else { "You" }
   page.paragraph(
-    "You got {unaided} of {question_count} at the first try, with no hint. The Queen names you {title(unaided)}."
+    "{you} got {unaided} of {question_count} at the first try, with no hint. The Queen names you {title(unaided)}."
   )
 }

@@ -6,7 +6,7 @@ import ./evidence { lessons_in }
 import ./marks { Mark }
 import ./meaning { Statement, Topic }
 import ./page { Page }
-import ./puzzle { Audience, Puzzle, Stage }
+import ./puzzle { Audience, Mode, Puzzle, Stage }
 import ./reading
 import ./reply
 import ./story
@@ -59,8 +59,11 @@ fn read_command(line: Str) -> Command? {
   }
 }
 
-pub fn Game.new(seed: Int) -> Game { Game { seed, puzzle: puzzle.generate(seed) } }
+pub fn Game.new(seed: Int, mode: Mode = :ordinary) -> Game {
+  Game { seed, puzzle: puzzle.generate(seed, mode) }
+}
 
+fn Game.is_hard(self) -> Bool { @puzzle.mode is :hard }
 fn Game.question_count(self) -> Int { @puzzle.audiences.size * Question.all.size }
 fn Game.audience(self) -> read Audience { @puzzle.audiences[@finished / Question.all.size] }
 fn Game.question(self) -> Question { Question.all[@finished % Question.all.size] }
@@ -98,6 +101,11 @@ fn Game.open_audience(self, edit page: Page) {
     audience.examples,
     heard.filter(at => audience.examples[at].speaker is :ambassador),
   )
+  if audience.tally_for(audience.topic) is some(tally) {
+    page.tally(audience.examples, tally)
+    return
+  }
+
   page.paragraph("His daughter (*), overheard:")
   page.examples(
     @puzzle.tongue,
@@ -126,8 +134,10 @@ fn Game.ask(self, edit page: Page) {
 
 pub fn Game.opening(self) -> Page {
   var page = Page()
-  page.paragraph("THE FLATTERING INTERPRETER (seed {@seed})")
-  for paragraph in story.opening { page.paragraph(paragraph) }
+  page.paragraph(
+    "THE FLATTERING INTERPRETER (seed {@seed}{if @is_hard() { ", hard" } else { "" }})"
+  )
+  for paragraph in story.opening(@puzzle.mode) { page.paragraph(paragraph) }
   page.paragraph("At any time you can type notes, hint, skip, help or quit.")
   @open_audience(edit page)
   @ask(edit page)
@@ -286,10 +296,12 @@ fn Game.obey(edit self, edit page: Page, command: Command) {
     :help => {
       page.paragraph("Type your answer. You may put hyphens between a word's parts. Or type:")
       for line in command_help { page.row(line) }
+      if @is_hard() { page.paragraph(story.tally_rules) }
       @ask_again(edit page)
     }
     :quit => {
-      page.paragraph("You slip away. To meet this ambassador again, use --seed {@seed}.")
+      options = if @is_hard() { "--seed {@seed} --hard" } else { "--seed {@seed}" }
+      page.paragraph("You slip away. To meet this ambassador again, use {options}.")
       @has_quit = true
     }
   }

@@ -3,10 +3,12 @@ import cli
 import io
 import ./game { Game }
 import ./page { Page }
+import ./puzzle { Mode }
 
 // Decode an ambassador's language, though his interpreter turns every insult into praise.
 data Options {
   seed: Int?,  // play the puzzle with this number, and not a random one
+  hard: Bool,  // play the hard game, in which his daughter only counts
 }
 
 Options is cli.Cli { seed as "--seed N" }
@@ -18,8 +20,8 @@ fn show(page: Page) {
   for line in page.lines { Console.print(line) }
 }
 
-fn play(seed: Int) {
-  var game = Game(seed), input = io.stdin()
+fn play(seed: Int, mode: Mode) {
+  var game = Game(seed, mode), input = io.stdin()
   show(game.opening())
   while not game.is_over() {
     line = input.read_line() else return
@@ -29,7 +31,8 @@ fn play(seed: Int) {
 
 fn main() -> u8 {
   options = cli.read<Options>("interpreter") catch e { return cli.report(e) }
-  play(options.seed else Random.below(random_seeds)) catch e {
+  mode: Mode = if options.hard { :hard } else { :ordinary }
+  play(options.seed else Random.below(random_seeds), mode) catch e {
     return io.report(1, "interpreter: {e}")
   }
 

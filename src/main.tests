@@ -22,6 +22,15 @@ test "a random game names its seed, which plays it again" with scenarios {
   })
 }
 
+test "so does a random hard game" with scenarios {
+  with_tool(() => {
+    first = run_command("--hard")
+    title = first.stdout.split_in(ascii_set("()")).get(1) else panic("the title has the seed")
+    seed = title.strip_suffix(", hard") else panic("the title says that it's hard")
+    expect run_command("--{seed} --hard") == first
+  })
+}
+
 test "bytes that aren't text are read as symbols" with scenarios {
   with_tool(() => {
     alone = run_command("--seed 1", input: [0xff, 0xfe, '\n'])

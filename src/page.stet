@@ -5,6 +5,7 @@ import ./english
 import ./evidence { Example, Lesson, find_pair }
 import ./grammar { Part }
 import ./marks { Mark, Verdict, lessons_to_review }
+import ./tally { Tally }
 import ./tongue { Tongue }
 
 const prose_width = 78.0
@@ -36,6 +37,19 @@ pub fn Page.examples(edit self, language: Tongue, examples: [Example], positions
     sentence = language.speak(example.statement).pad_end(width)
     @row("{number} {sentence}  {english.write(example.translation())}")
   }
+}
+
+pub fn Page.tally(edit self, examples: [Example], counted: Tally) {
+  [first, second, third] = counted.positions
+  how_many = match counted.unkind_count(examples) {
+    1 => "one is"
+    2 => "two are"
+    else => panic("a tally's count is 1 or 2")
+  }
+
+  @paragraph(
+    "His daughter counts on her fingers: of {first + 1}, {second + 1} and {third + 1}, exactly {how_many} unkind."
+  )
 }
 
 fn pair_for(examples: [Example], lesson: Lesson) -> evidence.Pair {

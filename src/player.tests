@@ -1,6 +1,6 @@
 // Plays whole games from the printed pages alone. The other tests take their answers from the
 // puzzle, so they can't tell whether the player is shown too little, too much or the wrong thing.
-import ./detective { Clue, Theory }
+import ./detective { Clue, Count, Theory }
 import ./english
 import ./game { Game }
 import ./meaning { Statement, Topic, Verb }
@@ -19,6 +19,24 @@ pub fn read_example(line: Str) -> (Int, Clue)? {
   (sentence, translation) = (try rest).trim().cut_text("  ")
   said = english.read(try translation) catch _ { panic("a translation is in English") }
   (number, Clue { sentence, translation: said, is_from_child: label.ends_with("*") })
+}
+
+// Reads each of the daughter's tallies in the text.
+pub fn read_tallies(text: Str) -> List<Count> {
+  var counts = List<Count>(), rest = text
+  while rest.cut_text("His daughter counts on her fingers: of ").1 is some(after) {
+    words = after.cut('.').0
+    [a, b, c] = words.words().filter_map(word => word.trim_suffix(",").to_int())
+      else panic("a tally names three examples")
+    unkind = if words.contains("one") { 1 } else { 2 }
+    expect words
+      == "{a}, {b} and {c}, exactly {if unkind == 1 { "one is" } else { "two are" }} unkind"
+    expect 1 <= a < b < c
+    counts.push(Count { positions: [a - 1, b - 1, c - 1], unkind })
+    rest = after
+  }
+
+  counts
 }
 
 type Player {

@@ -41,6 +41,11 @@ pub data Puzzle { mode: Mode, tongue: Tongue, audiences: List<Audience> }
 // Returns one of the replies that meet the brief.
 pub fn Audience.model_reply(self) -> Statement { @brief.on_topic(@topic) }
 
+// Returns the tally of the day when the topic was new. The ordinary game has none.
+pub fn Audience.tally_for(self, topic: Topic) -> Tally? {
+  @tallies.first_where(counted => counted.topic == topic)
+}
+
 // Says whether the examples teach all that the three questions need.
 fn Audience.is_fair(self) -> Bool {
   [@remark, @aside, @model_reply()].all(

@@ -1,12 +1,25 @@
 // The words of the tale that frames the puzzle.
 import ./english
 import ./meaning { Brief }
-import ./puzzle { Stage }
+import ./puzzle { Mode, Stage }
 
-pub const opening: List<Text> = [
-  "An ambassador has arrived, and the Queen wants to know what he really thinks. Her interpreter always gets the people and the objects right. But he has never passed on an unkind word: whatever the opinion, he makes it plain praise.",
-  "Luckily, the ambassador has brought his small daughter. She says everything in both languages, exactly, and she has no manners at all.",
-]
+const premise: Str = "An ambassador has arrived, and the Queen wants to know what he really thinks. Her interpreter always gets the people and the objects right. But he has never passed on an unkind word: whatever the opinion, he makes it plain praise."
+
+pub const tally_rules: Str = "Each day has two new verbs of its own, one kind and one rude. To tell which root is which, use the daughter's tally: she names three examples by number, and counts how many are unkind. Her count is always true. A sentence is unkind if it really has a rude verb without negation, or a kind verb with it. So \"hates\" and \"does not love\" are unkind, but \"does not hate\" isn't."
+
+pub fn opening(mode: Mode) -> List<Str> {
+  match mode {
+    :ordinary => [
+      premise,
+      "Luckily, the ambassador has brought his small daughter. She says everything in both languages, exactly, and she has no manners at all.",
+    ]
+    :hard => [
+      premise,
+      "The ambassador has brought his small daughter. She has been told not to repeat things, but nobody has told her not to count.",
+      tally_rules,
+    ]
+  }
+}
 
 pub data Scene {
   title: Str,

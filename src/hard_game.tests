@@ -1,0 +1,101 @@
+// Checks the hard game's pages. With seed 1, "sulan" is "love", "tubil" is "hate", "duris" is
+// "admire", "dasur" is "despise", and "on" negates.
+import ./game { Game }
+import ./page { Page }
+import ./player { read_example, read_tallies }
+
+// Returns each paragraph, with any rows below it, as one line with single spaces.
+fn blocks_of(page: Page) -> List<Text> {
+  page.lines[1..].join("\n").split_text("\n\n").map(block => block.words().list().join(" "))
+}
+
+fn Game.say(edit self, line: Str) -> List<Text> { blocks_of(@respond(line)) }
+
+fn after_skips(questions: Int, seed: Int = 1) -> Game {
+  var game = Game(seed, :hard)
+  for _ in 0..questions { _ = game.respond("skip") }
+  game
+}
+
+fn sentences_on(page: Page) -> List<Text> {
+  page.lines.filter_map(line => read_example(line)).map(((_, clue)) => clue.sentence)
+}
+
+test "day 1 has seven flattered examples, and then a tally" {
+  var game = Game(1, :hard)
+  opening = game.opening()
+  [title, .., listed, tally, remark, _] = blocks_of(opening) else panic("a day is longer than that")
+  expect title == "THE FLATTERING INTERPRETER (seed 1, hard)"
+  sentences = sentences_on(opening)
+  expect sentences.size == 7 and listed.count(" loves ") == 7 and not listed.contains("*")
+  expect listed.contains("nodus tinomor tubil The duke loves the poet.")
+  [count] = read_tallies(tally) else panic("the tally follows the examples")
+  expect count.unkind == count.positions.count(at => sentences[at].ends_with("tubil"))
+  expect remark.contains(`"situs tinomor tubil"`)
+  expect game.say("quit") == ["You slip away. To meet this ambassador again, use --seed 1 --hard."]
+}
+
+test "day 2's tally has an old verb and a negation" {
+  var game = after_skips(2)
+  day = game.respond("skip")
+  sentences = sentences_on(Game(1, :hard).opening()) + sentences_on(day)
+  expect sentences.size == 13
+  [count] = read_tallies(day.lines.join(" ")) else panic("a day has one tally")
+  named = count.positions.map(at => sentences[at])
+  expect named.any(sentence => sentence.contains("sulan") or sentence.contains("tubil"))
+  expect named.any(sentence => sentence.ends_with(" on"))
+  unkind = ["tubil", "dasur", "sulan on", "duris on"]
+  expect count.unkind == named.count(sentence => unkind.any(verb => sentence.ends_with(verb)))
+}
+
+test "the opening and help explain the tally, in the hard game alone" {
+  is_hard = each(false, true)
+  var game = Game(1, if is_hard { :hard } else { :ordinary })
+  for blocks in [blocks_of(game.opening()), game.say("help")] {
+    expect blocks.any(block => block.contains("tally")) == is_hard
+    expect blocks.any(block => block.contains("A sentence is unkind if")) == is_hard
+  }
+}
+
+test "the confession has her former remarks, and the score says that the game was hard" {
+  var game = Game(1, :hard), lines = List<Text>()
+  answers = [
+    "hates",
+    "the poet loves the cook",
+    "situs nodor sulan",
+    "does not despise",
+    "the cook does not love the wig",
+    "tinomus bomunor duris on",
+    "do not welcome",
+    "the bishop does not admire the carpets",
+    "bomunusab lumorab rumul on",
+    "do not trust",
+    "my judge does not welcome your pies",
+    "sitidusab lumutor rim",
+  ]
+
+  for answer in answers { lines = game.respond(answer).lines }
+  confessed = lines.filter(line => line.trim().cut(' ').0.to_int() is not none)
+  expect confessed.size == 15 and confessed.any(line => line.ends_with("The duke hates the poet."))
+  expect lines.any(
+    line => line.starts_with("In the hard game, you got 12 of 12 at the first try, with no hint.")
+  )
+}
+
+test "the Queen asks for one of today's verbs" {
+  var game = after_skips(5)
+  expect game.say("")[0]
+    .ends_with("Take any kind verb, and negate it. It must be one of today's verbs.")
+  marks = game.say("tinomus bomunor sulan on")[0]
+  expect marks.count("XX") == 1 and marks.contains(`XX sulan doesn't mean "admire"`)
+  expect game.say("tinomus bomunor duris on")[0].starts_with("Well said.")
+  for _ in 0..5 { _ = game.say("skip") }
+  expect game.say("skip").any(block => block.starts_with("In the hard game, you got 0 of 12"))
+}
+
+test "but not in the ordinary game" {
+  var game = Game(1)
+  for _ in 0..5 { _ = game.say("skip") }
+  expect game.say("")[0].ends_with("Take any kind verb, and negate it.")
+  expect game.say("tinomus bomunor sulan on")[0].starts_with("Well said.")
+}
