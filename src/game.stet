@@ -167,7 +167,7 @@ fn Game.accept(edit self, edit page: Page, said: Statement) {
 
 fn Game.correct(edit self, edit page: Page, marked: [Mark]) {
   @has_slipped = true
-  page.marks(@puzzle.tongue, @audience().examples, marked)
+  page.marks(@puzzle.tongue, @audience(), marked)
   @ask_again(edit page)
 }
 
@@ -274,7 +274,7 @@ fn Game.show_notes(self, edit page: Page, search: Str) {
 // Each hint shows the next pair that the answer depends on, and after the last they start again.
 fn Game.show_hint(edit self, edit page: Page) {
   lessons = lessons_in(@answer())
-  page.pair(@puzzle.tongue, @audience().examples, lessons[@hints % lessons.size])
+  page.pair(@puzzle.tongue, @audience(), lessons[@hints % lessons.size])
   @hints += 1
 }
 

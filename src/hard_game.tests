@@ -21,6 +21,25 @@ fn sentences_on(page: Page) -> List<Text> {
   page.lines.filter_map(line => read_example(line)).map(((_, clue)) => clue.sentence)
 }
 
+// Returns each day's tally, as it's first printed.
+fn daily_tallies(seed: Int) -> List<Text> {
+  var game = Game(seed, :hard)
+  var blocks = blocks_of(game.opening())
+  while not game.is_over() { blocks.append(game.say("skip")) }
+  blocks.filter(block => is_tally(block))
+}
+
+fn is_tally(block: Str) -> Bool { block.starts_with("His daughter counts") }
+
+fn is_pair(block: Str, one: Str, other: Str, translation: Str) -> Bool {
+  block.starts_with("These differ only in")
+    and [one, other].all(sentence => block.contains(" {sentence} {translation}"))
+}
+
+fn is_esteem_pair(block: Str) -> Bool {
+  is_pair(block, "bomunus tinomor duris", "bomunus tinomor dasur", "The judge admires the poet.")
+}
+
 test "day 1 has seven flattered examples, and then a tally" {
   var game = Game(1, :hard)
   opening = game.opening()
@@ -86,8 +105,9 @@ test "the Queen asks for one of today's verbs" {
   var game = after_skips(5)
   expect game.say("")[0]
     .ends_with("Take any kind verb, and negate it. It must be one of today's verbs.")
-  marks = game.say("tinomus bomunor sulan on")[0]
+  [marks, pair, tally, _] = game.say("tinomus bomunor sulan on") else panic("it's one mistake")
   expect marks.count("XX") == 1 and marks.contains(`XX sulan doesn't mean "admire"`)
+  expect is_esteem_pair(pair) and tally == daily_tallies(1)[1]
   expect game.say("tinomus bomunor duris on")[0].starts_with("Well said.")
   for _ in 0..5 { _ = game.say("skip") }
   expect game.say("skip").any(block => block.starts_with("In the hard game, you got 0 of 12"))
@@ -98,4 +118,45 @@ test "but not in the ordinary game" {
   for _ in 0..5 { _ = game.say("skip") }
   expect game.say("")[0].ends_with("Take any kind verb, and negate it.")
   expect game.say("tinomus bomunor sulan on")[0].starts_with("Well said.")
+}
+
+test "a misread root gets its pair and a tally, but a misread negation just its pair" {
+  var game = after_skips(3)
+  [root_marks, roots, tally, _] = game.say("does not admire") else panic("a tally follows the pair")
+  expect root_marks.count("XX") == 1 and root_marks.contains("XX dasur ")
+  expect is_esteem_pair(roots) and tally == daily_tallies(1)[1]
+
+  [marks, pair, _] = game.say("despises") else panic("no tally follows the pair")
+  expect marks.count("XX") == 1 and marks.contains("XX on ")
+  expect is_pair(pair, "nodus bomunor sulan", "nodus bomunor sulan on", "The duke loves the judge.")
+}
+
+test "a hint about an old verb has that verb's tally, and not today's" {
+  var game = after_skips(4)
+  [pair, tally, question] = game.say("hint") else panic("one tally follows the pair")
+  expect pair.contains("sulan") and pair.contains("tubil") and tally == daily_tallies(1)[0]
+  expect question.contains("situs naror sulan on")
+}
+
+test "a tally follows each pair for a verb's root, and nothing else" (seed: Int) {
+  tallies = daily_tallies(seed)
+  var game = Game(seed, :hard), seen = Set<Text>()
+  while not game.is_over() {
+    stray = sentences_on(game.respond("notes"))[0]
+    for line in ["hint", "hint", "hint", "hint", "my pies don't suspect the wig", stray[..]] {
+      var due: Text? = none
+      for block in game.say(line) {
+        expect if due is some(tally) { block == tally } else { not is_tally(block) }
+        if is_tally(block) { seen.add(block) }
+        day = ["love", "admire", "welcome", "trust"].find_where(
+          verb => block.starts_with("These differ only in whether the root is \"{verb}")
+        )
+        due = day.map(at => tallies[at])
+      }
+    }
+
+    _ = game.say("skip")
+  }
+
+  expect seen == Set.of(tallies)
 }

@@ -5,6 +5,7 @@ import ./english
 import ./evidence { Example, Lesson, find_pair }
 import ./grammar { Part }
 import ./marks { Mark, Verdict, lessons_to_review }
+import ./puzzle { Audience }
 import ./tally { Tally }
 import ./tongue { Tongue }
 
@@ -68,11 +69,15 @@ fn difference(lesson: Lesson) -> Text {
   }
 }
 
-// Adds the two examples that isolate the lesson.
-pub fn Page.pair(edit self, language: Tongue, examples: [Example], lesson: Lesson) {
+// Adds the two examples that isolate the lesson, and any tally that tells a verb's roots apart.
+pub fn Page.pair(edit self, language: Tongue, audience: Audience, lesson: Lesson) {
+  examples = audience.examples
   pair = pair_for(examples, lesson)
   @paragraph("These differ only in {difference(lesson)}:")
   @examples(language, examples, [pair.first, pair.second])
+  if lesson is :topic(topic) and audience.tally_for(topic) is some(counted) {
+    @tally(examples, counted)
+  }
 }
 
 // Returns what a part does, as a verb and its object.
@@ -119,7 +124,7 @@ fn verdict_text(verdict: Verdict, examples: [Example]) -> Text {
 }
 
 // Adds a line for each mark, and then the pairs that explain the first mistakes.
-pub fn Page.marks(edit self, language: Tongue, examples: [Example], marked: [Mark]) {
+pub fn Page.marks(edit self, language: Tongue, audience: Audience, marked: [Mark]) {
   // What was typed may hold anything, including a terminal's control codes.
   texts = marked.map(mark => if mark.text.is_empty() {
     "..."
@@ -130,10 +135,10 @@ pub fn Page.marks(edit self, language: Tongue, examples: [Example], marked: [Mar
   width = texts.map(text => text.char_count()).max() else 0
   for at, mark in marked {
     sign = if mark.verdict is :right(_) { "ok" } else { "XX" }
-    @row("{sign}  {texts[at].pad_end(width)}  {verdict_text(mark.verdict, examples)}")
+    @row("{sign}  {texts[at].pad_end(width)}  {verdict_text(mark.verdict, audience.examples)}")
   }
 
   for lesson in lessons_to_review(marked).first_items(most_pairs_shown) {
-    @pair(language, examples, lesson)
+    @pair(language, audience, lesson)
   }
 }

@@ -10,7 +10,7 @@ fn marked_reply(line: Str) -> Text {
   :rejected(_, marked) =
     reply.judge(made.tongue, audience, line) else panic("it should be rejected")
   var page = Page()
-  page.marks(made.tongue, audience.examples, marked)
+  page.marks(made.tongue, audience, marked)
   page.lines.join("\n")
 }
 
@@ -108,7 +108,7 @@ test "a pair's heading names what its two sentences differ in" (seed: Int) {
   lessons += Noun.all.map(noun => Lesson.noun(noun)).filter(lesson => teaches(examples, lesson))
   for lesson in lessons {
     var page = Page()
-    page.pair(made.tongue, examples, lesson)
+    page.pair(made.tongue, made.audiences[3], lesson)
     ["", heading, first_row, second_row] = page.lines else panic("a pair is a heading and two rows")
     first = parts_in_row(made.tongue, first_row)
     second = parts_in_row(made.tongue, second_row)
@@ -130,7 +130,7 @@ test "the pair for a part has that part in just one sentence" (seed: Int) {
   heard = examples.flat_map(example => made.tongue.grammar.words(example.statement).flatten())
   for part in Set.of(heard) {
     var page = Page()
-    page.pair(made.tongue, examples, marks.lesson_of(part))
+    page.pair(made.tongue, made.audiences[3], marks.lesson_of(part))
     differences =
       unshared(parts_in_row(made.tongue, page.lines[2]), parts_in_row(made.tongue, page.lines[3]))
 
