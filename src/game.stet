@@ -255,8 +255,16 @@ fn Game.show_notes(self, edit page: Page, search: Str) {
   })
 
   if not found.is_empty() {
-    page.paragraph("Your notes. Only the daughter's opinions (*) can be taken as they stand.")
+    page.paragraph(match @puzzle.mode {
+      :ordinary => "Your notes. Only the daughter's opinions (*) can be taken as they stand."
+      :hard => "Your notes. No opinion here can be taken as it stands."
+    })
+
     page.examples(@puzzle.tongue, examples, found)
+  }
+
+  for tally in @audience().tallies {
+    if tally.positions.any(at => found.has(at)) { page.tally(examples, tally) }
   }
 
   // A question may need a verb that no example is translated with.

@@ -160,3 +160,30 @@ test "a tally follows each pair for a verb's root, and nothing else" (seed: Int)
 
   expect seen == Set.of(tallies)
 }
+
+test "the notes have every tally so far, between the examples and the verbs" {
+  var game = after_skips(3)
+  (tallies, question) = (daily_tallies(1), game.say("")[0])
+  verbs: Text = "Kind and rude verbs so far: love/hate, admire/despise."
+  notes = game.say("notes")
+  expect notes[0].starts_with("Your notes. No opinion here can be taken as it stands. 1 ")
+  expect sentences_on(game.respond("notes")).size == 13
+  expect notes[1..]
+    == [tallies[0], tallies[1], verbs, "From example 8 on, a verb may be negated.", question]
+  expect sentences_on(game.respond("notes dasur")).size == 1
+  expect game.say("notes hate") == [verbs, question]
+  expect game.say("notes fingers") == ["Nothing in your notes has that.", question]
+}
+
+test "a search has just the tallies that name an example which it lists" {
+  (seed, day) = (each(0..5), each(0..4))
+  var game = after_skips(3 * day, seed)
+  so_far = daily_tallies(seed).first_items(day + 1)
+  words = sentences_on(game.respond("notes")).join(" ") + " loves the daughter unkind 1"
+  for word in Set.of(words.words().map(word => "{word}")) {
+    page = game.respond("notes {word}")
+    listed = page.lines.filter_map(line => read_example(line)).map(((number, _)) => number - 1)
+    expect blocks_of(page).filter(block => is_tally(block))
+      == so_far.filter(tally => read_tallies(tally)[0].positions.any(at => listed.has(at)))
+  }
+}
