@@ -13,7 +13,7 @@ fn Game.wrong_line(self) -> Text {
 }
 
 test "a right answer moves on, and a wrong one is explained and asked again" (seed: Int) {
-  var game = Game(seed)
+  var game = Game(seed, each(Mode.all))
   for finished in 0..12 {
     expect game.say(game.wrong_line()).contains("These differ only in whether the root is")
     expect game.finished == finished
@@ -43,7 +43,7 @@ test "unreadable English is explained" {
 }
 
 test "any line at any question gets an answer" (seed: Int, question: u8, line: Text) {
-  var game = Game { ..Game(seed), finished: Int(question) % 12 }
+  var game = Game { ..Game(seed, each(Mode.all)), finished: Int(question) % 12 }
   expect not game.say(line).is_blank()
 }
 
@@ -63,7 +63,7 @@ test "searching the notes doesn't see through the interpreter" {
 }
 
 test "hints go through every pair that the answer needs, at every question" (seed: Int) {
-  var game = Game(seed)
+  var game = Game(seed, each(Mode.all))
   while not game.is_over() {
     needed = lessons_in(game.answer()).size
     var hints = List<Text>()

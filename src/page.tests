@@ -100,7 +100,7 @@ fn unshared(first: [Part], second: [Part]) -> List<Part> {
 }
 
 test "a pair's heading names what its two sentences differ in" (seed: Int) {
-  made = puzzle.generate(seed)
+  made = puzzle.generate(seed, each(puzzle.Mode.all))
   examples = made.audiences[3].examples
   var lessons: List<Lesson> = [:roles, :negation, :plural, :ending_order]
   lessons += Owner.all.map(owner => Lesson.owner(owner))
@@ -109,7 +109,9 @@ test "a pair's heading names what its two sentences differ in" (seed: Int) {
   for lesson in lessons {
     var page = Page()
     page.pair(made.tongue, made.audiences[3], lesson)
-    ["", heading, first_row, second_row] = page.lines else panic("a pair is a heading and two rows")
+    ["", heading, first_row, second_row, ..] =
+      page.lines else panic("a pair is a heading and two rows")
+    expect page.lines.size == 4 or (made.mode is :hard and lesson is :topic(_))
     first = parts_in_row(made.tongue, first_row)
     second = parts_in_row(made.tongue, second_row)
     expect match unshared(first, second) {
@@ -125,7 +127,7 @@ test "a pair's heading names what its two sentences differ in" (seed: Int) {
 }
 
 test "the pair for a part has that part in just one sentence" (seed: Int) {
-  made = puzzle.generate(seed)
+  made = puzzle.generate(seed, each(puzzle.Mode.all))
   examples = made.audiences[3].examples
   heard = examples.flat_map(example => made.tongue.grammar.words(example.statement).flatten())
   for part in Set.of(heard) {

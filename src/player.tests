@@ -5,6 +5,7 @@ import ./english
 import ./game { Game }
 import ./meaning { Statement, Topic, Verb }
 import ./page { Page }
+import ./puzzle { Mode }
 
 const praise: List<Text> = ["love", "admire", "welcome", "trust"]
 
@@ -41,21 +42,23 @@ pub fn read_tallies(text: Str) -> List<Count> {
 
 type Player {
   game: Game,
+  mode: Mode,
   lines: List<Text> = [],  // the latest page
   clues: List<Clue> = [],
+  counts: List<Count> = [],
   knows_of_negation: Bool = false,
   theories: List<Theory> = [],
 }
 
-fn Player.new(seed: Int) -> Player {
-  var player = Player { game: Game(seed) }
+fn Player.new(seed: Int, mode: Mode) -> Player {
+  var player = Player { game: Game(seed, mode), mode }
   player.look_at(player.game.opening())
   player
 }
 
 fn Player.text(self) -> Text { @lines.join(" ") }
 
-// Notes the new examples. One that's shown again has to be just as it was.
+// Notes the new examples and tallies. One that's shown again has to be just as it was.
 fn Player.look_at(edit self, page: Page) {
   @lines = page.lines
   known = @clues.size
@@ -66,9 +69,29 @@ fn Player.look_at(edit self, page: Page) {
   }
 
   if @text().contains("a verb may be negated") { @knows_of_negation = true }
+  tallies = read_tallies(@text())
   if @clues.size > known {
-    @theories = detective.theories(@clues, @knows_of_negation)
+    @counts.extend(tallies)
+    @theories = detective.theories(@clues, @knows_of_negation, @counts)
     @check_new_day()
+  }
+
+  expect tallies.all(count => @mode is :hard and @counts.has(count))
+  if @mode is :hard {
+    expect not ["*", "overheard", "both languages"].any(promise => @text().contains(promise))
+  }
+}
+
+fn Player.check_new_tally(self) {
+  [count] = read_tallies(@text()) else panic("a day has one tally")
+  named = count.positions.map(at => @decode(@clues[at].sentence))
+  expect count.unkind == named.count(
+    truth => praise.has(english.verb_text(truth.verb)) == english.write(truth).contains(" not ")
+  )
+
+  if @counts.size > 1 {
+    expect named.any(truth => truth.verb.topic != @latest_topic())
+    expect named.any(truth => truth.is_negated)
   }
 }
 
@@ -79,6 +102,11 @@ fn Player.check_new_day(self) {
   if @knows_of_negation { opinions += ["not {kind}", "not {rude}"] }
   warning = @text_after("When the interpreter says").cut('.').0
   expect quotations(warning)[0] == kind and quotations(warning)[1..] == opinions
+
+  if @mode is :hard {
+    @check_new_tally()
+    return
+  }
 
   (flattery, overheard) = @text_after("as the interpreter tells it:").cut_text("His daughter")
   for at, clue in @clues {
@@ -180,13 +208,13 @@ fn Player.play(edit self) {
 }
 
 test "the pages are enough to win, but give away no answer and pass on no insult" (seed: Int) {
-  var player = Player(seed)
+  var player = Player(seed, each(Mode.all))
   player.play()
   expect player.game.is_over()
 }
 
 test "the confession has just the examples that were flattered" {
-  var player = Player(each(0..10))
+  var player = Player(each(0..10), each(Mode.all))
   player.play()
   var expected = ""
   for at, clue in player.clues {
@@ -199,11 +227,12 @@ test "the confession has just the examples that were flattered" {
 }
 
 // Returns the answer of a player who has forgotten every page, and asks for the notes.
-fn answer_from_notes(edit game: Game) -> Text {
+fn answer_from_notes(edit game: Game, mode: Mode) -> Text {
   lines = game.respond("notes").lines
   clues = lines.filter_map(line => read_example(line)).map(((_, clue)) => clue)
-  theories = detective.theories(clues, has_negation: not lines.has("No verb is negated yet."))
-  player = Player { game, lines, clues, theories }
+  has_negation = not lines.has("No verb is negated yet.")
+  theories = detective.theories(clues, has_negation, read_tallies(lines.join(" ")))
+  player = Player { game, mode, lines, clues, theories }
   if player.text().contains("The Queen whispers") { return player.compose(player.wanted_reply()) }
 
   // The detective knows every English verb, but a person has to find this one on the page.
@@ -213,9 +242,10 @@ fn answer_from_notes(edit game: Game) -> Text {
 }
 
 test "the notes alone are enough to answer each question" {
-  var game = Game(each(0..40))
+  mode = each(Mode.all)
+  var game = Game(each(0..40), mode)
   while not game.is_over() {
-    answer = answer_from_notes(edit game)
+    answer = answer_from_notes(edit game, mode)
     verdict = game.respond(answer).lines[1]
     expect verdict.starts_with("Right.") or verdict == "Well said."
   }
