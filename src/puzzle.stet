@@ -206,6 +206,23 @@ fn as_hard(example: Example) -> Example {
 
 // Gives the child's remarks to the ambassador, and adds her tallies.
 fn harden(edit rng: random.Rng, ordinary: [Audience]) -> List<Audience> {
+  // The questions are the same, but a reply needs the day's verb.
+  claim result.size == ordinary.size
+  claim every day, audience in result {
+    audience.topic == ordinary[day].topic
+      and audience.remark == ordinary[day].remark
+      and audience.aside == ordinary[day].aside
+      and audience.brief == Brief { ..ordinary[day].brief, topic: audience.topic }
+  }
+
+  // Each day ends with a tally that tells its two roots apart.
+  claim every audience in result {
+    audience.tallies.last() is some(latest)
+      and latest.topic == audience.topic
+      and latest.is_well_formed(audience.examples)
+      and latest.exposes_swap(audience.examples)
+  }
+
   var audiences = List<Audience>(), examples = List<Example>(), tallies = List<Tally>()
   for audience in ordinary {
     // Her remarks came last, which would give them away.
@@ -216,7 +233,9 @@ fn harden(edit rng: random.Rng, ordinary: [Audience]) -> List<Audience> {
     choices = fair_tallies(examples, audience.topic, is_first_day: audience.stage is :gate)
     tallies.push(rng.choice(choices) else panic("some three examples settle each day's roots"))
     brief = Brief { ..audience.brief, topic: audience.topic }
-    audiences.push(Audience { ..audience, examples, brief, tallies })
+    hard = Audience { ..audience, examples, brief, tallies }
+    if not hard.is_fair() { panic("the hard game has all of the ordinary game's pairs") }
+    audiences.push(hard)
   }
 
   audiences

@@ -108,6 +108,7 @@ test "a hard game has its seed's tongue, sentences and questions, but no child" 
     expect audience.examples.size == usual.examples.size
     expect Set.of(new_statements(audience)) == Set.of(new_statements(usual))
     expect audience.examples.all(example => example.speaker is :ambassador)
+    expect usual.tallies == [] and not usual.examples.any(example => example.is_settled_by_tallies)
     expect audience.is_fair()
     expect audience.examples[..audience.first_new] == heard
     expect audience.tallies.size == day + 1 and audience.tallies[..day] == counted

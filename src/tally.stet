@@ -5,7 +5,33 @@ import ./meaning { Statement, Topic, Verb }
 // The positions of three examples, and the topic that's new on the day when she counts them.
 pub data Tally { topic: Topic, positions: [Size; 3] }
 
+// Counts 1 for a rude verb without negation, or a kind verb with it.
+spec fn unkindness(examples: [Example], at: Int, swapped: Topic?) -> Int {
+  example = examples.get(at) else return 0
+  said = example.statement
+  is_kind = if swapped == said.verb.topic { not said.verb.is_kind } else { said.verb.is_kind }
+  if (not is_kind and not said.is_negated) or (is_kind and said.is_negated) { 1 } else { 0 }
+}
+
+// What a player counts, who may have one topic's roots the wrong way round.
+spec fn Tally.count_if(self, examples: [Example], swapped: Topic?) -> Int {
+  @positions.sum(at => unkindness(examples, at, swapped))
+}
+
+// It names three different examples, in order, and one or two of them are unkind.
+pub spec fn Tally.is_well_formed(self, examples: [Example]) -> Bool {
+  @positions[0] < @positions[1] < @positions[2] < examples.size
+    and 1 <= @count_if(examples, swapped: none) <= 2
+}
+
+// A player who takes the day's kind root for the rude one can't get her count.
+pub spec fn Tally.exposes_swap(self, examples: [Example]) -> Bool {
+  @count_if(examples, swapped: @topic) != @count_if(examples, swapped: none)
+}
+
 pub fn Tally.unkind_count(self, examples: [Example]) -> Int {
+  claim result == @count_if(examples, swapped: none)
+
   @positions.count(at => examples[at].statement.is_unkind())
 }
 
@@ -46,6 +72,11 @@ fn Tally.looks_back(self, examples: [Example]) -> Bool {
 }
 
 fn all_tallies(topic: Topic, example_count: Size) -> List<Tally> {
+  claim every tally in result {
+    tally.topic == topic
+      and tally.positions[0] < tally.positions[1] < tally.positions[2] < example_count
+  }
+
   var tallies = List<Tally>()
   for third in 0..example_count {
     for second in 0..third {
@@ -61,6 +92,10 @@ fn all_tallies(topic: Topic, example_count: Size) -> List<Tally> {
 // Returns the tallies that she may give on the day when the topic is new. A player who has that
 // day's roots wrong gets another count for each of them.
 pub fn fair_tallies(examples: [Example], topic: Topic, is_first_day: Bool) -> List<Tally> {
+  claim every tally in result {
+    tally.topic == topic and tally.is_well_formed(examples) and tally.exposes_swap(examples)
+  }
+
   mistakes = misreadings(examples, topic)
   all_tallies(topic, examples.size).filter(tally => {
     count = tally.unkind_count(examples)
