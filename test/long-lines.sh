@@ -12,9 +12,12 @@ many() { yes "$1" | head -n 1000000 | tr -d '\n'; echo; }
   many 'situs '
   many 'us'
   echo quit
-} | "$PROGRAM" --seed 1 > out
+} > lines
 
-grep -q 'I found no opinion in that' out
-grep -q 'Nothing in your notes has that' out
-[ "$(grep -c "That's a speech" out)" = 2 ]
-grep -q 'You slip away' out
+for mode in '' --hard; do
+  "$PROGRAM" --seed 1 $mode < lines > out
+  grep -q 'I found no opinion in that' out
+  grep -q 'Nothing in your notes has that' out
+  [ "$(grep -c "That's a speech" out)" = 2 ]
+  grep -q 'You slip away' out
+done

@@ -1,12 +1,19 @@
 #!/bin/sh
 # A seed that a player has noted down gives the same puzzle in every version of $PROGRAM. This sums
-# the examples and answers of some seeds, and leaves out the story, which is free to change.
+# the examples, tallies and answers of some seeds, and leaves out the story, which is free to change.
 set -eu
 
-sum=$(
-  for seed in $(seq 0 99) -1 999999 9223372036854775807; do
-    yes skip | head -n 12 | "$PROGRAM" --seed="$seed"
-  done | grep -E '^ +[0-9]+[* ] |  =  ' | cksum
-)
+expect_sum() {
+  expected=$1
+  shift
+  sum=$(
+    for seed in $(seq 0 99) -1 999999 9223372036854775807; do
+      yes skip | head -n 12 | "$PROGRAM" --seed="$seed" "$@"
+    done | grep -E '^ +[0-9]+[* ] |  =  |^His daughter counts' | cksum
+  )
 
-[ "$sum" = '546891581 293153' ] || { echo "some seed's puzzle has changed: the sum is $sum"; exit 1; }
+  [ "$sum" = "$expected" ] || { echo "some seed's puzzle has changed: the sum is $sum $*"; exit 1; }
+}
+
+expect_sum '546891581 293153'
+expect_sum '3776247385 343213' --hard
