@@ -1,12 +1,10 @@
 # Notes
 
 ## Open questions
-- Should the hard game have sentences of its own? By the grammar, a day's examples fit either root
-  being the kind one. But they're the ordinary game's, whose habits a regular could learn: from day
-  2, if both new roots are heard without negation, the one that's also negated is the kind one, and
-  otherwise the one that's only heard negated is. The ticket asks for the same sentences, so they stay.
-- In the hard game, should `skip` still say "The daughter sighs, and spells it out for you"? She has
-  been told not to repeat things, but the line promises nothing, so it's as in the ordinary game.
+- Should `ask` ever give a sentence's true opinion? Its ticket asks for "the sentence's meaning", and
+  its cases translate only plain praise. For any other sentence that would break rule 1, and I could
+  ask for the answer to each day's first question, or for the hard game's kind root. So he flatters
+  what I ask too: with seed 1, `ask situs lumor tubil` gets "The cook loves the carpet.", not "hates".
 
 ## Rules that must always hold
 1. The interpreter never changes a person or an object, and I never hear an insult from him.
@@ -25,9 +23,14 @@
 9. A comma in place of a space never changes what a line does.
 10. In the hard game, the examples and tallies so far settle what every example really means. Without
     its tally, a day's examples never settle which of its two new roots is the kind one.
+11. An `ask` never answers a question, never costs a point, and changes nothing that's printed later.
 
 ## Other rules
 - The interpreter makes every opinion plain praise, even a lukewarm one such as "does not hate".
+- Any line whose first word is `ask` is that command. The rest is read as a reply is, and may use parts
+  that I haven't heard. If it isn't a sentence, even if it's blank, English or overlong, the
+  interpreter can make nothing of it, and nothing is marked. The question is repeated after any `ask`.
+- He refuses every `ask` at each day's second question, and at the last day's reply.
 - A reply's people, objects and tone are given, and the player chooses the verb.
 - In the ordinary game, a reply may use any verb of the tone that's asked for, even one from a later
   day. In the hard game, it must use one of the two verbs that are new that day, and any other verb's
@@ -46,6 +49,7 @@
 - Between its examples and the verbs, `notes` prints each tally that names an example which it lists,
   earliest first. It doesn't search a tally's own words.
 - In the hard game, each day's examples are shuffled afresh, so any of them may come last.
+- In both games, `skip` says that the daughter spells the answer out.
 - A tally names three different examples so far, and one or two of them are unkind. From day 2, at
   least one has an earlier day's verb, and at least one is negated. One example may be both.
 - If a new root is only ever heard negated, I can't tell that its marker isn't part of the root. That

@@ -41,6 +41,9 @@ also takes an earlier day's verb and a negation to work that out.
 Each reply must use one of the day's own verbs. Your notes have the tallies, and a pair for a verb's
 root comes with the tally of that verb's day.
 
+Since the sentences are the ordinary game's, a regular may come to guess the kind root from their
+habits.
+
 ## How far it's checked
 
 Proved, for calls that return:
