@@ -25,7 +25,10 @@ pub type Game {
   has_quit: Bool = false,
 }
 
-type Command = repeat | notes(Text) | hint | skip | help | quit
+type Command = repeat | notes(Text) | ask(Text) | hint | skip | help | quit
+
+// What comes of trying a sentence on the interpreter.
+type Interpretation = translated(Statement) | not_a_sentence | unavailable
 
 const command_help: List<Text> = [
   "notes        list every example so far",
@@ -38,12 +41,15 @@ const command_help: List<Text> = [
 
 spec fn is_just(line: Str, word: Str) -> Bool { english.words_of(line) is [only] and only == word }
 
+spec fn is_ask(line: Str) -> Bool { english.words_of(line) is ["ask", ..] }
+
 spec fn is_command(line: Str) -> Bool {
-  english.words_of(line) is [] | ["notes", ..] | ["hint" | "skip" | "help" | "quit"]
+  english.words_of(line) is [] | ["notes" | "ask", ..] | ["hint" | "skip" | "help" | "quit"]
 }
 
 fn read_command(line: Str) -> Command? {
   claim (result is not none) == is_command(line)
+  claim (result is some(:ask(_))) == is_ask(line)
   claim (result is some(:skip)) == is_just(line, "skip")
   claim (result is some(:quit)) == is_just(line, "quit")
 
@@ -51,6 +57,7 @@ fn read_command(line: Str) -> Command? {
   match words {
     [] => :repeat
     ["notes", ..] => :notes(words[1..].join(" "))
+    ["ask", ..] => :ask(words[1..].join(" "))
     ["hint"] => :hint
     ["skip"] => :skip
     ["help"] => :help
@@ -286,11 +293,40 @@ fn Game.show_hint(edit self, edit page: Page) {
   @hints += 1
 }
 
+fn Game.interpret(self, sentence: Str) -> Interpretation {
+  spec meant = @puzzle.tongue.understand(sentence)
+  spec is_away = @finished % 3 == 1 or @finished + 1 == 3 * @puzzle.audiences.size
+  claim (result is :unavailable) == is_away
+  claim (result is :translated(_)) == (not is_away and meant is not none)
+  claim if result is :translated(told) and meant is some(said) {
+    told.subject == said.subject
+      and told.object == said.object
+      and told.verb.topic == said.verb.topic
+  }
+
+  // He can't be made to say an insult, nor to tell a rude root from a kind one.
+  claim if result is :translated(told) { told.verb.is_kind and not told.is_negated }
+
+  has_fainted = @finished == @question_count() - 1
+  if @question() is :aside or has_fainted { return :unavailable }
+  statement = @puzzle.tongue.understand(sentence) else return :not_a_sentence
+  :translated(statement.flattered())
+}
+
 fn Game.obey(edit self, edit page: Page, command: Command) {
   match command {
     :repeat => @ask_again(edit page)
     :notes(search) => {
       @show_notes(edit page, search)
+      @ask_again(edit page)
+    }
+    :ask(sentence) => {
+      page.paragraph(match @interpret(sentence) {
+        :translated(told) => "Interpreter: \"{english.write(told)}\""
+        :not_a_sentence => "The interpreter can make nothing of that."
+        :unavailable => "The interpreter can't help you just now."
+      })
+
       @ask_again(edit page)
     }
     :hint => {
@@ -315,7 +351,7 @@ fn Game.obey(edit self, edit page: Page, command: Command) {
   }
 }
 
-// In a few tongues "notes" is a word, and a reply may begin with it.
+// In a few tongues "notes" is a word, and a reply may begin with it. None begins with "ask".
 fn Game.is_reply(self, line: Str) -> Bool {
   @question() is :reply and @puzzle.tongue.understand(line) is not none
 }
@@ -323,6 +359,7 @@ fn Game.is_reply(self, line: Str) -> Bool {
 // Each audience has a translated remark, an aside and a reply, in that order.
 spec fn Game.is_answered_by(self, line: Str) -> Bool {
   audience = @puzzle.audiences.get(@finished / 3) else return false
+  if is_ask(line) { return false }
   if @finished % 3 == 2 {
     return @puzzle.tongue.understand(line) is some(said) and audience.brief.is_met_by(said)
   }
@@ -358,12 +395,15 @@ pub fn Game.respond(edit self, line: Str) -> Page {
     and english.words_of(line) is not ["hint" | "skip" | "quit"]
   claim if is_stray { identical(self, old self) }
 
+  // An ask answers no question, costs no point, and leaves no trace for a later page to show.
+  claim if is_ask(line) { identical(self, old self) }
+
   // The language and the answers don't change during a game.
   claim identical(@puzzle, old @puzzle)
 
   proof tongue.no_sentence_is_rootless(@puzzle.tongue, line)
   var page = Page()
-  if read_command(line) is some(command) and not @is_reply(line) {
+  if read_command(line) is some(command) and (command is :ask(_) or not @is_reply(line)) {
     @obey(edit page, command)
   } else if @question() is :reply {
     @check_reply(edit page, line)

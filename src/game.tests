@@ -325,6 +325,8 @@ test "a comma in place of a space never changes what a line does" (
     " skip  ",
     "notes loves the",
     "notes {stray}",
+    "ask {start.puzzle.tongue.speak(start.answer())}",
+    "ask {stray}",
     stray,
   ]
 

@@ -1,0 +1,122 @@
+// Checks the command `ask`. With seed 1, "sulan" is "love", "tubil" is "hate", "duris" is "admire",
+// "dasur" is "despise", and "on" negates.
+import ./english
+import ./game { Game }
+import ./meaning { Statement, Verb }
+import ./puzzle { Mode }
+
+const nonsense = "The interpreter can make nothing of that."
+const refusal = "The interpreter can't help you just now."
+
+fn after_skips(questions: Int, seed: Int = 1, mode: Mode = :ordinary) -> Game {
+  var game = Game(seed, mode)
+  for _ in 0..questions { _ = game.respond("skip") }
+  game
+}
+
+fn Game.say(edit self, line: Str) -> Text { @respond(line).lines[1..].join(" ") }
+
+// The line gets just that paragraph and the question, and leaves the game as it was.
+fn Game.expect_answer(edit self, line: Str, paragraph: Str) {
+  before = copy self
+  lines = @respond(line).lines
+  expect self == before
+  expect lines[0] == "" and lines[1] == paragraph and lines[2..] == @respond("").lines
+}
+
+test "a sentence is translated, and doesn't join the notes" {
+  var game = Game(1)
+  for line in [
+    "ask situs lumor sulan",
+    "ASK Sit-us, lum-or sulan!",
+    "ask,sit–us,lumor\u{a0}“sulan”",
+  ] {
+    game.expect_answer(line, `Interpreter: "The cook loves the carpet."`)
+  }
+
+  expect game.say("") == `In English, what does "situs tinomor tubil" really mean?`
+  expect game.say("notes").count(" The ") == 7
+}
+
+test "it may use parts that haven't been heard" {
+  var game = Game(1)
+  game.expect_answer("ask bomunidusab mitanutor bud", `Interpreter: "My judges trust your pie."`)
+}
+
+test "anything but a sentence gets no translation, marks or pair" {
+  var game = Game(1)
+  for line in [
+    "ask",
+    "ask the cook loves the poet",
+    "ask sulan situs lumor",
+    "ask situs lum sulan",
+  ] {
+    game.expect_answer(line, nonsense)
+  }
+
+  game.expect_answer("ask {each("hates", "skip", "quit", "ask situs lumor sulan")}", nonsense)
+  game.expect_answer("ask {"situs ".repeat(30)}", nonsense)
+}
+
+test "he can't help with an aside, or with the last reply" {
+  var game = after_skips(1)
+  for line in ["ask tinomus sitor sulan", "ask qqq", "ask"] { game.expect_answer(line, refusal) }
+  expect game.say("") == `In English, what does "tinomus sitor sulan" really mean?`
+  for _ in 0..10 { _ = game.say("skip") }
+  game.expect_answer("ask situs lumor sulan", refusal)
+  expect game.say("").starts_with(`The Queen whispers, "Enough tact."`)
+}
+
+test "a reply can be tried out for free" {
+  var game = Game(1)
+  for line in ["hates", "the poet loves the cook"] { _ = game.say(line) }
+  game.expect_answer("ask situs nod sulan", nonsense)
+  game.expect_answer("ask situs nodor sulan", `Interpreter: "The cook loves the duke."`)
+  expect game.say("").starts_with(`The Queen whispers, "Be gracious."`)
+  expect game.say("situs nodor sulan").starts_with("Well said.")
+  for _ in 0..8 { _ = game.say("skip") }
+  expect game.say("skip").contains("You got 3 of 12")
+}
+
+test "in the hard game no tally follows, and the day's two roots sound alike" {
+  var game = after_skips(3, mode: :hard)
+  for line in ["ask nodus naror duris", "ask nodus naror dasur"] {
+    game.expect_answer(line, `Interpreter: "The duke admires the wig."`)
+  }
+
+  expect game.say("") == `In English, what does "nodus lumor dasur on" really mean?`
+}
+
+test "asking about the question's own sentence doesn't give its answer away" {
+  var game = Game(1)
+  for verb in ["tubil", "tubil on", "sulan", "sulan on"] {
+    game.expect_answer("ask situs tinomor {verb}", `Interpreter: "The cook loves the poet."`)
+  }
+}
+
+test "he makes plain praise of any sentence, at all but five questions" (
+  seed: Int,
+  said: Statement,
+) {
+  praise = Statement { ..said, verb: Verb { ..said.verb, is_kind: true }, is_negated: false }
+  translation = "Interpreter: \"{english.write(praise)}\""
+  language = puzzle.generate(seed).tongue
+  var game = Game(seed, each(Mode.all))
+  for question in 1..=12 {
+    is_away = question is 2 | 5 | 8 | 11 | 12
+    for joint in ["", "-"] {
+      line = "ask {language.speak(said, joint)}"
+      game.expect_answer(line, if is_away { refusal } else { translation })
+      game.expect_answer("{line}q", if is_away { refusal } else { nonsense })
+    }
+
+    _ = game.say("skip")
+  }
+}
+
+test "no sentence begins with a vowel, so no reply is taken for an ask" (
+  seed: Int,
+  said: Statement,
+) {
+  expect puzzle.generate(seed).tongue.speak(said)[0] is not 'a' | 'e' | 'i' | 'o' | 'u'
+}
