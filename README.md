@@ -18,9 +18,20 @@ go wrong, each word part is marked, and you're pointed to two examples that isol
     tmp/main --seed 1    # the one above
     tmp/main --hard      # the hard game, with or without a seed
 
-Type an answer, or `notes`, `notes TEXT`, `hint`, `skip`, `help` or `quit`. Nothing is saved.
+Type an answer, or `notes`, `notes TEXT`, `ask TEXT`, `hint`, `skip`, `help` or `quit`. Nothing is saved.
 Your notes have every example so far and each day's kind and rude verbs in English, and say from
 which example a verb may be negated.
+
+In either game, `ask` tries a sentence of the ambassador's tongue on the interpreter. Type it as you
+would a reply, with any parts that you like, heard or not:
+
+    ask situs lumor sulan
+
+    Interpreter: "The cook loves the carpet."
+
+He makes plain praise of your opinions too, so he won't tell you which root is the rude one. Ask as
+often as you like: it answers no question, costs nothing and doesn't join your notes. He can't help
+during each day's second question, or with the last day's reply.
 
 When a reply is due, a line with none of his nouns or verbs in it, such as a mistyped command, isn't
 marked and costs nothing. But a stray word that happens to contain one of their roots is marked, and
@@ -56,12 +67,17 @@ Proved, for calls that return:
   capitals and the punctuation around words, and nothing more, is only tested.
 - A reply leads to the next question exactly when it has the people, objects and tone of the day's
   brief, and in the hard game the day's own verb, so an insult never passes for a compliment. Only
-  `skip` moves on without one. That the Queen's words ask for that brief is only tested.
+  `skip` moves on without one. That the Queen's words ask for that brief is only tested. So is that
+  no sentence begins with `ask`, which would make it the command and not a reply.
 - Likewise, a line that isn't blank or one of the commands above passes as a translation exactly when
   it's read as what was really said. Reading and writing English are only tested.
 - When a reply is due, a line that, once tidied, has no root in any word leaves the game just as it
   was, unless it's `hint`, `skip` or `quit`. So it costs nothing, and doesn't pass. What it's told,
   and that a wrong reply with a root is marked, are only tested.
+- An `ask` leaves the game just as it was, so it answers nothing, costs nothing and changes no later
+  page. The interpreter refuses at just each day's second question and the last reply. Otherwise he
+  translates every sentence and nothing else, as plain praise with the same people, objects and topic.
+  That he's given just the words after `ask`, and what the page prints, are only tested.
 - Only a right answer scores, no point is taken back, and no line but `quit` quits the game. Which
   right answers score is only tested.
 - The two examples of a pair differ in one thing, or have subject and object exchanged, and that's

@@ -120,3 +120,9 @@ test "no sentence begins with a vowel, so no reply is taken for an ask" (
 ) {
   expect puzzle.generate(seed).tongue.speak(said)[0] is not 'a' | 'e' | 'i' | 'o' | 'u'
 }
+
+test "the opening and help tell of the command" {
+  var game = Game(1, each(Mode.all))
+  expect game.opening().lines.join(" ").contains("type ask and then the sentence")
+  expect game.say("help").contains(" ask TEXT ")
+}

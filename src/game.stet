@@ -33,6 +33,7 @@ type Interpretation = translated(Statement) | not_a_sentence | unavailable
 const command_help: List<Text> = [
   "notes        list every example so far",
   "notes TEXT   list those that contain TEXT, in either language",
+  "ask TEXT     try a sentence of the tongue on the interpreter, for free",
   "hint         show a pair of examples that helps with this question",
   "skip         be told the answer, and move on",
   "help         show this list",
@@ -146,6 +147,7 @@ pub fn Game.opening(self) -> Page {
   )
   for paragraph in story.opening(@puzzle.mode) { page.paragraph(paragraph) }
   page.paragraph("At any time you can type notes, hint, skip, help or quit.")
+  page.paragraph(story.asking_rules)
   @open_audience(edit page)
   @ask(edit page)
   page

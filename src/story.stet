@@ -7,6 +7,8 @@ const premise: Str = "An ambassador has arrived, and the Queen wants to know wha
 
 pub const tally_rules: Str = "Each day has two new verbs of its own, one kind and one rude. To tell which root is which, use the daughter's tally: she names three examples by number, and counts how many are unkind. Her count is always true. A sentence is unkind if it really has a rude verb without negation, or a kind verb with it. So \"hates\" and \"does not love\" are unkind, but \"does not hate\" isn't."
 
+pub const asking_rules: Str = "To try out a sentence in the ambassador's tongue, type ask and then the sentence. It costs nothing. If the interpreter is free he'll put it into English, as kindly as ever."
+
 pub fn opening(mode: Mode) -> List<Str> {
   match mode {
     :ordinary => [
