@@ -7,8 +7,11 @@ many() { yes "$1" | head -n 1000000 | tr -d '\n'; echo; }
 {
   many 'cook '
   printf 'notes '; many 'x '
+  printf 'ask '; many 'situs '
   echo skip
+  printf 'ask '; many 'x '
   echo skip
+  printf 'ask '; many 'us'
   many 'situs '
   many 'us'
   echo quit
@@ -19,5 +22,7 @@ for mode in '' --hard; do
   grep -q 'I found no opinion in that' out
   grep -q 'Nothing in your notes has that' out
   [ "$(grep -c "That's a speech" out)" = 2 ]
+  [ "$(grep -c 'can make nothing of that' out)" = 2 ]
+  grep -q "can't help you just now" out
   grep -q 'You slip away' out
 done
