@@ -46,8 +46,8 @@ After each day's examples, she only counts:
     His daughter counts on her fingers: of 2, 4 and 5, exactly one is unkind.
 
 A sentence is unkind if it really has a rude verb without negation, or a kind verb with it, so "does
-not hate" isn't. The tally settles which of the day's two new roots is the kind one. From day 2, it
-also takes an earlier day's verb and a negation to work that out.
+not hate" isn't. The tally settles which of the day's two new roots is the kind one. From day 2, its
+three examples include an earlier day's verb and a negation, which you may need to work that out.
 
 Each reply must use one of the day's own verbs. Your notes have the tallies, and a pair for a verb's
 root comes with the tally of that verb's day.
@@ -57,39 +57,42 @@ habits.
 
 ## How far it's checked
 
-Proved, for calls that return:
-- The interpreter's version of a statement keeps its people, objects and topic, and is plain praise.
-  The child's is exact. That the pages print those versions is only tested.
-- In every tongue, each word part has a spelling, and no two begin alike.
-- Any sentence that's spoken can be typed back, with or without hyphens between its parts, and means
-  just what was meant. So no sentence has two meanings. No line is taken for a sentence unless, once
-  tidied, it has just that sentence's words. That tidying takes a comma for a space, and ignores
-  capitals and the punctuation around words, and nothing more, is only tested.
-- A reply leads to the next question exactly when it has the people, objects and tone of the day's
-  brief, and in the hard game the day's own verb, so an insult never passes for a compliment. Only
-  `skip` moves on without one. That the Queen's words ask for that brief is only tested. So is that
-  no sentence begins with `ask`, which would make it the command and not a reply.
-- Likewise, a line that isn't blank or one of the commands above passes as a translation exactly when
-  it's read as what was really said. Reading and writing English are only tested.
-- When a reply is due, a line that, once tidied, has no root in any word leaves the game just as it
-  was, unless it's `hint`, `skip` or `quit`. So it costs nothing, and doesn't pass. What it's told,
-  and that a wrong reply with a root is marked, are only tested.
-- An `ask` leaves the game just as it was, so it answers nothing, costs nothing and changes no later
-  page. The interpreter refuses at just each day's second question and the last reply. Otherwise he
-  translates every sentence and nothing else, as plain praise with the same people, objects and topic.
-  That he's given just the words after `ask`, and what the page prints, are only tested.
-- Only a right answer scores, no point is taken back, and no line but `quit` quits the game. Which
-  right answers score is only tested.
-- The two examples of a pair differ in one thing, or have subject and object exchanged, and that's
-  the thing that the pair is for. If it's the opinion, one of the two is the child's, unless there
-  are tallies. Otherwise their translations differ in the same thing and no other. Which pair a
-  mistake points to, what its heading says, and which tally follows it are only tested.
+Proved, provided that the program doesn't crash or hang:
+- The interpreter keeps a sentence's people and objects, and makes its opinion plain praise, so
+  "hates" and "does not love" both become "loves". The child's translations are exact.
+- In every tongue, each word part has a spelling, and no two begin with the same two letters.
+- Any sentence can be typed back, with or without hyphens between its parts, and means just what was
+  meant. So no sentence has two meanings. No other words are taken for that sentence.
+- A reply is accepted exactly when it has the people, objects and tone that are wanted, and in the
+  hard game the day's own verb. So an insult never passes for a compliment. A line that begins with
+  `ask` is never a reply, and that no sentence begins that way is only tested.
+- A translation is accepted exactly when the game reads it as what was really said, and it isn't a
+  command. That the game reads your English rightly is only tested.
+- Only a right answer or `skip` leads to the next question, and no line but `quit` quits.
+- Only a right answer scores, and no point is taken back. Which right answers score is only tested.
+- When a reply is due, a line with no noun's or verb's root in any word changes nothing and costs
+  nothing, unless it's `hint`, `skip` or `quit`.
+- An `ask` changes nothing, so it answers no question and costs no point. The interpreter refuses only
+  at each day's second question and the last reply, and always does so there. Elsewhere he translates
+  every sentence, as plain praise, and nothing else. That he's given just the words after `ask` is
+  only tested.
+- The two examples of a pair differ only in the thing that the pair is for, which may be that subject
+  and object have changed places. If it's the verb or its negation, one of the two is the child's,
+  except in the hard game. If it's anything else, their translations differ in just that thing too.
+  That a mistake points to the right pair is only tested.
 - The daughter's count is the number of her three examples that are really unkind. Each day's tally
   names three different examples so far, and its count is 1 or 2. With that day's two roots the wrong
-  way round, you'd get another count. That the pages print her numbers, and that she names an earlier
-  verb and a negation from day 2, are only tested.
+  way round, you'd get another count. That she names an earlier verb and a negation from day 2 is
+  only tested.
 
-Checked whenever a puzzle is made: all that its questions use has a pair among the examples so far.
+All of those proofs stop short of two things, which are only tested:
+- What's printed: that the examples, questions, Queen's instructions, pairs, tallies and score on the
+  screen are the ones that the proofs are about, and that their English is right.
+- How your line is tidied before it's read: that a comma counts as a space, and that capitals and the
+  punctuation around words are ignored, and nothing more.
+
+Checked whenever a puzzle is made: each root, ending and rule that a question needs has a pair among
+the examples so far.
 
 Only tested, besides what's named above:
 - That the examples and any tallies leave no other answer possible. For 100 seeds of each game, a
@@ -98,8 +101,9 @@ Only tested, besides what's named above:
   wins from `notes` alone, and finds that without a day's tally either new root could be the kind one.
 - That the hard game's rules apply just with `--hard`, that it has its seed's tongue, sentences and
   questions, and that the child's former sentences are shuffled in.
-- That marks name the right part, and say what it really does. Each part of a reply is left out,
-  doubled in every place and misspelled, and the marks have to blame that slip alone.
+- That a wrong answer is marked, and that the marks name the right part and say what it really does.
+  Each part of a reply is left out, doubled in every place and misspelled, and the marks have to blame
+  that slip alone. If you leave out a space, they can blame parts that are right.
 - That making a puzzle succeeds, that no input causes a panic, and the rest of the dialogue and scoring.
 - That a seed's two games stay the same from one version to the next, for 103 seeds. The compiler
   checks that making them uses no clock or other outside source.
