@@ -49,3 +49,63 @@ These follow NOTES.md or a gap that README.md names, but could hurt a player. Se
    question, and README.md warns of it.
 5. **An invisible character spoils a right reply.** `situs nodor sulan` with a zero-width space pasted
    after it is marked wrong, and the part that's blamed looks blank.
+
+## 2027-01-08, of b65f939
+
+A second look at the same code. Two small bugs, both in how a reply is marked or read. No unfair
+puzzle, false pair, wrong score or panic was found.
+
+### What was tried
+All through the built program:
+- A second solver, which shares no code with the project's. It sees only the printed examples and
+  tallies, and lets a part be any letters. In 1,500 seeds of each game it found just one meaning for
+  every example, and one sentence for every answer, and each hard day needed its tally.
+- In 1,000 games, half of them hard: 120,000 hints, 149,000 wrong translations, the 365,000 pairs
+  that those printed, 119,000 searches of the notes, and the score after mixed hints, slips and skips.
+- 311,000 replies with one to three slips each, and 107,000 one-letter slips in a verb or its negation.
+- The words of 200,000 seeds, for English ones. Unicode spaces, dashes and emoji.
+- Input that's closed, a folder, non-blocking or cut short, a full disk, and stopping and resuming.
+
+### Bug 1: a slip in an earlier day's verb is marked against the day's verb
+This is in the ordinary game, from day 2, where the Queen allows any verb of the right tone.
+
+Input: `--seed 3`, five `skip`s, and `nuusulad bukus duleb`. That's the accepted reply
+`nu-sulad bukus duleb` ("does not love"), with the `u` of the negation doubled.
+
+Right answer: the stray `u` is blamed, and `sulad` is right. By NOTES.md, a wrong reply is marked
+against the nearest right one, and I'm told which part is wrong. The same slip with the day's verb,
+`nuusanir bukus duleb`, is marked in just that way.
+
+What it did: it blamed the root, which was spelled rightly, and showed only the pair for "admire" or
+"despise", a verb that I hadn't used.
+
+    ok  nu      marks negation
+    XX  usulad  doesn't mean "admire" (compare 10 and 13)
+
+That takes a tongue whose negation is a prefix. But a slip in the root itself does the like in any
+tongue. With `--seed 1` and five `skip`s, `tinomus bomunor sulen on` is one letter from the accepted
+`tinomus bomunor sulan on`. It gets `sulen  doesn't mean "admire"`, and a pair with `duris` and `dasur`,
+so nothing on the page shows `sulan`. None of 51,713 one-letter slips in an earlier day's root (seeds
+0 to 499) was marked against that verb. All 25,826 in the day's own root were.
+
+### Bug 2: some emoji after a right reply get it refused, and cost the point
+Input: `--seed 1`, two `skip`s, and `situs nodor sulan ❤️`, with the heart as an emoji keyboard types
+it (U+2764 U+FE0F).
+
+Right answer: "Well said." By NOTES.md, symbols around words are ignored, and 👍 in that place is.
+
+What it did: "That isn't a sentence in his tongue", with every part marked right, and then a part that
+looks blank and "doesn't belong here". ☺️, ✔️, ‼️ and 🤷‍♂️ are refused too. The heart also spoils a
+translation or an `ask`, though at no cost. It's like the last review's item 5, but here the player
+types a visible symbol, which the rule covers.
+
+### For the owner to decide
+1. **A few tongues have offensive or misleading English words.** The code keeps roots from beginning
+   with `naz` or `sem` for that reason, but seed 14902 prints `nulil mubud nazis` as example 8, and
+   seed 192409 has `semen`. Of 200,000 seeds, 3 have `nazis`, 167 `sodom` and 149 `moron`. In 120,
+   `loves` is a word: seed 4546 has `vunor loves bemus` for "The poet hates the bishop."
+2. **An example can't be looked up by its number.** Marks and tallies name examples by number, but
+   after the tally "of 2, 4 and 5" (`--seed 1 --hard`), `notes 2` says "Nothing in your notes has that."
+3. **A space between a word's parts is marked much as a missing space is.** With seed 1 and two
+   `skip`s, `sit us nod or sulan` is told that both endings are missing and that neither belongs, and
+   nothing mentions the spaces. Whoever mends the last review's bug may want to take this too.
