@@ -1,10 +1,7 @@
 # Notes
 
 ## Open questions
-- Should `ask` ever give a sentence's true opinion? Its ticket asks for "the sentence's meaning", and
-  its cases translate only plain praise. For any other sentence that would break rule 1, and I could
-  ask for the answer to each day's first question, or for the hard game's kind root. So he flatters
-  what I ask too: with seed 1, `ask situs lumor tubil` gets "The cook loves the carpet.", not "hates".
+None.
 
 ## Rules that must always hold
 1. The interpreter never changes a person or an object, and I never hear an insult from him.
@@ -26,7 +23,8 @@
 11. An `ask` never answers a question, never costs a point, and changes nothing that's printed later.
 
 ## Other rules
-- The interpreter makes every opinion plain praise, even a lukewarm one such as "does not hate".
+- The interpreter makes every opinion plain praise, even a lukewarm one such as "does not hate". He
+  flatters whatever I `ask`, too.
 - Any line whose first word is `ask` is that command. The rest is read as a reply is, and may use parts
   that I haven't heard. If it isn't a sentence, even if it's blank, English or overlong, the
   interpreter can make nothing of it, and nothing is marked. The question is repeated after any `ask`.
