@@ -500,3 +500,78 @@ test "and it's marked as well as any other slip" (seed: Int, stage: Stage, topic
     }
   }
 }
+
+// Returns the word with this letter added or changed to, with one dropped, or with two swapped.
+fn slips_of(word: Str, letter: Char) -> List<Text> {
+  var found = misspellings(word, letter)
+  for at in 0..=word.size { found.push("{word[..at]}{letter}{word[at..]}") }
+  for at in 1..word.size {
+    found.push("{word[..at - 1]}{word[at..=at]}{word[at - 1..at]}{word[at + 1..]}")
+  }
+
+  found
+}
+
+fn Setting.right_texts(self, topic: Topic) -> List<Text> {
+  tongue.typed_words(@language.speak(@audience.brief.on_topic(topic)))
+}
+
+// Says whether the words are the right reply on this topic, but for one slip in one of them.
+fn Setting.is_one_slip_from(self, topic: Topic, texts: [Text]) -> Bool {
+  right = @right_texts(topic)
+  [at] = List.filled_by(right.size, at => at).filter(at => texts[at] != right[at]) else return false
+  texts[at].char_list().any(letter => slips_of(right[at], letter).has(texts[at]))
+}
+
+// Judges the line as if no other verb would do.
+fn Setting.judge_against(self, topic: Topic, line: Str) -> Judgment {
+  var audience = copy @audience
+  audience.topic = topic
+  audience.brief.topic = topic
+  judge(@language, audience, line)
+}
+
+test "any slip in a heard verb or its negation is marked against a verb that's so near" (
+  seed: Int,
+  stage: Stage,
+  day: u8,
+  letter: u8,
+) {
+  setting = setting_of(seed, stage)
+  heard = Topic.all[..=Int(stage)]
+  topic = heard[Int(day) % heard.size]
+  for at, word in setting.language.grammar.words(setting.audience.brief.on_topic(topic)) {
+    if word[0] is :noun(_) { continue }
+    var texts = setting.right_texts(topic)
+    for typo in slips_of(texts[at], Char('a' + letter % 26)) {
+      if setting.is_made_of_parts(typo) { continue }
+      texts[at] = typo
+      line = texts.join(" ")
+      judgment = judge(setting.language, setting.audience, line)
+      near = heard.filter(other => setting.is_one_slip_from(other, texts))
+      expect near.any(other => judgment == setting.judge_against(other, line))
+    }
+  }
+}
+
+// With seed 1, "bud" means "trust", which isn't heard until the treaty.
+test "a slip in a verb that hasn't been heard, or is of the other tone, gets the day's verb" {
+  wanted = Part.verb(meaning.Verb { topic: :esteem, is_kind: true })
+  expect setting_of(1, :banquet).mistakes_in_line("tinomus bomunor {each("bux", "tubel")} on")
+    == [(:wrong(wanted), :topic(:esteem))]
+}
+
+// The right replies are "tinomus bomunor sulan on" and, with seed 3, "nusulad bukus duleb".
+test "a slip in an earlier verb is still marked against it when something else is wrong too" {
+  (seed, line) = each(
+    (1, "tinomus bomunor sulen"),
+    (1, "tinomus bomunor sulenon"),
+    (1, "tinomor bomunor sulen on"),
+    (1, "sulen on tinomus bomunor"),
+    (1, "tinomus duros sulen on"),
+    (3, "sulod bukus duleb"),
+    (3, "nu sulod bukus duleb"),
+  )
+  setting = setting_of(seed, :banquet)
+  expect judge(setting.language, setting.audience, line) == setting.judge_against(:affection, line)
+}
