@@ -35,6 +35,9 @@ None.
   root is marked, with the pair for those two.
 - A wrong reply is marked against the nearest right one, but the marks never ask for a verb that
   hasn't been heard.
+- In the ordinary game, a verb that's one slip from a heard verb of the asked tone is marked against
+  that verb, whatever else is wrong. A slip is a letter added, dropped or changed, or two neighbors
+  swapped, in the root or its negation. If two verbs are that near, either will do.
 - The tones are distinct: "does not love" isn't accepted for "hates", in a reply or a translation.
 - Word order is part of the grammar, so a reply in another order is wrong even if its endings are right.
 - Capitals, punctuation and symbols around words, and hyphens or dashes in a reply are ignored. Any
@@ -60,7 +63,8 @@ None.
   been heard yet, no pair can isolate it. The player is shown a pair for that word's root, role or
   negation instead.
 - Any mistake in the order of three endings gets the pair that adds the plural, which shows all three.
-- A slip that happens to spell other parts, or to contain another verb, is marked as a choice of those.
+- A slip that turns its whole word into other parts is marked as a choice of those. A misspelled word
+  that contains a verb may be too, unless it's one slip from a heard verb of the asked tone.
 - Every mistake names its pair by number, and the first three pairs are printed.
 - A reply of more than 11 words or 100 letters isn't marked.
 - No question is about a subject and an object that an earlier sentence has put together.

@@ -103,7 +103,8 @@ Only tested, besides what's named above:
   questions, and that the child's former sentences are shuffled in.
 - That a wrong answer is marked, and that the marks name the right part and say what it really does.
   Each part of a reply is left out, doubled in every place and misspelled, and the marks have to blame
-  that slip alone. If you leave out a space, they can blame parts that are right.
+  that slip alone. In the ordinary game, one slip in any heard verb of the right tone has to be marked
+  against that verb, or another that's as near. If you leave out a space, they can blame parts that are right.
 - That making a puzzle succeeds, that no input causes a panic, and the rest of the dialogue and scoring.
 - That a seed's two games stay the same from one version to the next, for 103 seeds. The compiler
   checks that making them uses no clock or other outside source.

@@ -1,4 +1,5 @@
 // Judges a reply by its meaning, and if that's wrong, marks each of its parts.
+import spelling
 import ./evidence { Example, Lesson, teaches }
 import ./grammar { Part, Slot, Word }
 import ./marks { Mark, are_alternatives, lesson_for_extra, lesson_of }
@@ -47,10 +48,12 @@ fn Comparison.wanted(self, slot: Slot) -> List<Part> {
 }
 
 // The word that has the slot's root, with any negation that's joined to it.
-fn Comparison.wanted_word(self, slot: Slot) -> Word {
-  @language.grammar.slot_words(@target, slot).first_where(word => word.any(part => part.is_root()))
+fn root_word(language: Tongue, target: Statement, slot: Slot) -> Word {
+  language.grammar.slot_words(target, slot).first_where(word => word.any(part => part.is_root()))
     else panic("each slot has a root")
 }
+
+fn Comparison.wanted_word(self, slot: Slot) -> Word { root_word(@language, @target, slot) }
 
 fn Comparison.wanted_markers(self) -> List<Part> {
   @language.grammar.slot_words(@target, :verb)
@@ -263,23 +266,71 @@ fn Comparison.mark(self) -> List<Mark> {
   Comparison { ..self, words }.mark_as(casting)
 }
 
-// Marks the words against the right reply that's nearest to them. That may have any verb that the
-// player tried, so long as the brief allows it and there's a pair for each mistake.
-fn fairest_marks(language: Tongue, audience: Audience, words: [Typed]) -> List<Mark> {
+// Returns the word that stands for the verb, unless it's all parts, and so a choice of those.
+fn Comparison.misspelled_verb(self) -> Text? {
+  word = @words[try @best_casting().verb]
+  if word.any(piece => piece.part is none) { text_of(word) } else { none }
+}
+
+// A slip is a letter that's added, dropped or changed, or two neighbors that are swapped.
+fn is_slip_for(typed: Str, meant: Str) -> Bool { spelling.distance(typed, meant, 1) is not none }
+
+// Returns the topics of the heard verbs that would do, and that are one slip from the typed one.
+fn topics_near(language: Tongue, audience: Audience, typed: Str) -> List<Topic> {
+  heard = Topic.all.reversed()
+    .filter(topic => audience.brief.allows(topic) and teaches(audience.examples, :topic(topic)))
+    .map(topic => audience.brief.on_topic(topic))
+  var near = heard.filter(
+    target => is_slip_for(typed, language.write_word(root_word(language, target, :verb)))
+  )
+
+  // Failing that, its negation may also have been left off, or joined on where it doesn't belong.
+  if near.is_empty() {
+    stem =
+      typed.trim_prefix(language.spelling(:not_before)).trim_suffix(language.spelling(:not_after))
+    near = heard.filter(target => {
+      root = language.spelling(:verb(target.verb))
+      is_slip_for(typed, root) or is_slip_for(stem, root)
+    })
+  }
+
+  near.map(target => target.verb.topic)
+}
+
+// Returns the topics of the verbs that the player may have meant.
+fn topics_tried(language: Tongue, audience: Audience, words: [Typed]) -> List<Topic> {
+  model = Comparison {
+    language,
+    words,
+    target: audience.model_reply(),
+    examples: audience.examples,
+  }
+
+  if model.misspelled_verb() is some(typed) {
+    near = topics_near(language, audience, typed)
+    if not near.is_empty() { return near }
+  }
+
   var topics = List<Topic>()
   for piece in words.flat_map(word => word) {
     if piece.part is some(:verb(verb)) { topics.push_unique(verb.topic) }
   }
 
   topics.push_unique(audience.topic)
+  topics
+}
+
+// Marks the words against the right reply that's nearest to them. That may have any verb that the
+// player tried, so long as the brief allows it and there's a pair for each mistake.
+fn fairest_marks(language: Tongue, audience: Audience, words: [Typed]) -> List<Mark> {
   examples = audience.examples
-  markings = topics
+  markings = topics_tried(language, audience, words)
     .filter(topic => audience.brief.allows(topic))
     .map(topic => audience.brief.on_topic(topic))
     .map(target => Comparison { language, words, target, examples }.mark())
     .filter(marked => marks.lessons_to_review(marked).all(lesson => teaches(examples, lesson)))
   markings.min_by(marked => marks.mistakes_in(marked).size)
-    else panic("the day's own reply has a pair for each of its parts")
+    else panic("a reply with a heard verb has a pair for each of its parts")
 }
 
 pub fn judge(language: Tongue, audience: Audience, line: Str) -> Judgment {

@@ -163,7 +163,7 @@ pub spec fn Tongue.spells(self, words: [Word], texts: [Text]) -> Bool {
   texts.size == words.size and every at in 0..words.size { texts[at] == @spelled(words[at]) }
 }
 
-fn Tongue.write_word(self, word: [Part], joint: Str) -> Text {
+pub fn Tongue.write_word(self, word: [Part], joint: Str = "") -> Text {
   claim if joint is "" | "-" { unhyphenated(result) == @spelled(word) }
   claim if joint == "" { result == @spelled(word) }
 
