@@ -53,3 +53,67 @@ test "a slip in the day's verb is marked against that, and so is any in the hard
   expect mistakes_on(hard.say("tinomus bomunor sulen on"))
     == [`XX sulen doesn't mean "admire" (compare 8 and 11)`]
 }
+
+// Returns the last page.
+fn Game.skip_to_end(edit self) -> Text {
+  var last = ""
+  while not @is_over() { last = @say("skip").join(" ") }
+  last
+}
+
+fn spaces_on(page: [Text]) -> List<Text> { page.filter(line => line.contains("space")) }
+
+test "a wrong space costs the point, but no part is blamed for it" {
+  var game = after_skips(2)
+  page = game.say(each("situs nodorsulan", "situsnodorsulan", "sit us nod or sulan"))
+  expect page[1..7] == [
+    "The ambassador looks blank. That isn't a sentence in his tongue.",
+    `ok sit means "cook"`,
+    "ok us marks the subject",
+    `ok nod means "duke"`,
+    "ok or marks the object",
+    `ok sulan means "love"`,
+  ]
+
+  expect spaces_on(page) != [] and mistakes_on(page) == [] and pairs_on(page) == []
+  expect game.say("situs nodor sulan")[1] == "Well said."
+  expect game.skip_to_end().contains("You got 0 of 12")
+}
+
+test "each wrong space is pointed out" {
+  var game = after_skips(2)
+  expect spaces_on(game.say("sit usnodor su lan")) == [
+    `A space doesn't belong between "sit" and "us".`,
+    `A space is missing between "us" and "nodor".`,
+    `A space doesn't belong between "su" and "lan".`,
+  ]
+}
+
+test "a wrong part is marked beside a wrong space" {
+  var game = after_skips(2)
+  page = game.say("situs nodortubil")
+  expect spaces_on(page) == [`A space is missing between "nodor" and "tubil".`]
+  expect mistakes_on(page) == [`XX tubil doesn't mean "love" (compare 1 and 7)`]
+  expect pairs_on(page) == love_pair
+}
+
+test "a negation that's wrongly joined to its verb, or parted from it, is out of its place" {
+  (seed, line, mistake) = each(
+    (
+      1,
+      "tinomus bomunor durison",
+      "XX on marks negation, but isn't in its place (compare 11 and 13)",
+    ),
+    (3, "nu sulad bukus duleb", "XX nu marks negation, but isn't in its place (compare 9 and 14)"),
+  )
+  var game = after_skips(5, seed)
+  page = game.say(line)
+  expect mistakes_on(page) == [mistake] and pairs_on(page).size == 2 and spaces_on(page) == []
+}
+
+test "spaces that leave no root whole still cost nothing" {
+  var game = after_skips(2)
+  before = copy game
+  expect game.say("si tus no dor su lan")[1].starts_with("None of that is a noun or a verb")
+  expect game == before
+}
