@@ -1,7 +1,8 @@
 // Checks the pages that mark a wrong reply. With seed 1, "sulan" is "love", "tubil" is "hate",
 // "duris" is "admire", "dasur" is "despise", and "on" negates.
 import ./game { Game }
-import ./puzzle { Mode }
+import ./meaning { Statement, Topic }
+import ./puzzle { Mode, Stage }
 
 fn after_skips(questions: Int, seed: Int = 1, mode: Mode = :ordinary) -> Game {
   var game = Game(seed, mode)
@@ -116,4 +117,88 @@ test "spaces that leave no root whole still cost nothing" {
   before = copy game
   expect game.say("si tus no dor su lan")[1].starts_with("None of that is a noun or a verb")
   expect game == before
+}
+
+// Returns the letters, with a space before each of these positions.
+fn spaced_at(letters: Str, breaks: Set<Int>) -> Text {
+  var line = ""
+  for at in 0..letters.size {
+    if breaks.has(at) { line.add(" ") }
+    line.add(letters[at..=at])
+  }
+
+  line
+}
+
+fn toggle(edit breaks: Set<Int>, at: Int) {
+  if breaks.has(at) { _ = breaks.swap_remove(at) } else { breaks.add(at) }
+}
+
+fn marks_on(page: [Text]) -> List<Text> {
+  page.filter(line => line.starts_with("ok ") or line.starts_with("XX "))
+}
+
+// Where a space is put in or taken out. An edge is that of a word or a negation.
+type Toggle = at_edge(u8) | anywhere(u8)
+type Toggles = List<Toggle> where 1 <= it.size <= 5
+
+test "however a sentence is spaced, each wrong space is named, and its parts are marked the same" (
+  seed: Int,
+  mode: Mode,
+  stage: Stage,
+  topic: Topic,
+  other: Statement?,
+  toggles: Toggles,
+) {
+  made = puzzle.generate(seed, mode)
+  said = other else made.audiences[Int(stage)].brief.on_topic(topic)
+  var letters = "", right = Set<Int>(), at_negation = Set<Int>(), parts = 0
+  for word in made.tongue.grammar.words(said) {
+    if letters != "" { right.add(letters.size) }
+    for part in word {
+      if part is :not_after { at_negation.add(letters.size) }
+      letters.add(made.tongue.spelling(part))
+      if part is :not_before { at_negation.add(letters.size) }
+      parts += 1
+    }
+  }
+
+  // A space between a verb and its negation is a matter of grammar, so the mended line keeps it.
+  var typed = copy right, mended = copy right
+  edges = right.union(at_negation).keys()
+  for place in toggles {
+    at = match place {
+      :at_edge(choice) => edges[Int(choice) % edges.size]
+      :anywhere(choice) => 1 + Int(choice) % (letters.size - 1)
+    }
+
+    toggle(edit typed, at)
+    if at_negation.has(at) { toggle(edit mended, at) }
+  }
+
+  line = spaced_at(letters, typed)
+  if typed == mended or not made.tongue.has_root_in(line) { return }
+  var game = after_skips(3 * Int(stage) + 2, seed, mode)
+  page = game.say(line)
+  expect page[1] == "The ambassador looks blank. That isn't a sentence in his tongue."
+
+  cuts = [0] + typed.union(mended).keys().sorted() + [letters.size]
+  var spaces = List<Text>()
+  for at in 1..cuts.size - 1 {
+    if typed.has(cuts[at]) == mended.has(cuts[at]) { continue }
+    fault = if typed.has(cuts[at]) { "doesn't belong" } else { "is missing" }
+    (before, after) = (letters[cuts[at - 1]..cuts[at]], letters[cuts[at]..cuts[at + 1]])
+    spaces.push("A space {fault} between \"{before}\" and \"{after}\".")
+  }
+
+  expect spaces_on(page) == spaces
+
+  // The question is still open, so the mended line is an answer to it.
+  mended_page = game.say(spaced_at(letters, mended))
+  if mended_page[1] == "Well said." {
+    expect marks_on(page).size == parts and mistakes_on(page) == [] and pairs_on(page) == []
+  } else {
+    expect spaces_on(mended_page) == []
+    expect marks_on(page) == marks_on(mended_page) and pairs_on(page) == pairs_on(mended_page)
+  }
 }
