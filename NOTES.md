@@ -12,7 +12,7 @@ None.
    elimination is established, even if no example is translated with it.
 5. My reply is accepted if it means what I was asked to say, and never otherwise.
 6. When I'm wrong, I'm told which part is wrong, and shown two examples that differ only in that. A
-   surplus root, or a misordering of three endings, needs no pair of its own.
+   surplus root, a wrong space, or a misordering of three endings, needs no pair of its own.
 7. The same seed always gives the same puzzle, and the same hard game. The two have the same tongue,
    the same sentences on each day, and the same questions.
 8. A line with none of the tongue's noun or verb roots never passes as a reply, and never costs me
@@ -65,7 +65,10 @@ None.
 - Any mistake in the order of three endings gets the pair that adds the plural, which shows all three.
 - A slip that turns its whole word into other parts is marked as a choice of those. A misspelled word
   that contains a verb may be too, unless it's one slip from a heard verb of the asked tone.
-- Every mistake names its pair by number, and the first three pairs are printed.
+- A marked reply that spells a sentence of the tongue but for its spaces is refused, and costs the
+  point. Each wrong space is named, and the parts are marked as if they had been spaced rightly. But
+  a negation that's wrongly joined to its verb, or parted from it, is out of its place, and has a pair.
+- Every mistake but a space names its pair by number, and the first three pairs are printed.
 - A reply of more than 11 words or 100 letters isn't marked.
 - No question is about a subject and an object that an earlier sentence has put together.
 - A question can be tried any number of times. It scores if it's right with no hint and no marked

@@ -33,6 +33,10 @@ He makes plain praise of your opinions too, so he won't tell you which root is t
 often as you like: it answers no question, costs nothing and doesn't join your notes. He can't help
 during each day's second question, or with the last day's reply.
 
+If a reply would be a sentence but for its spaces, you're told where one is missing or doesn't belong,
+and it still costs the point. Wrong spaces together with a misspelling, or with anything else that
+isn't a sentence however it's spaced, may still get right parts blamed.
+
 When a reply is due, a line with none of his nouns or verbs in it, such as a mistyped command, isn't
 marked and costs nothing. But a stray word that happens to contain one of their roots is marked, and
 costs the point: with seed 1, `visit` contains `sit`, which means "cook".
@@ -104,7 +108,8 @@ Only tested, besides what's named above:
 - That a wrong answer is marked, and that the marks name the right part and say what it really does.
   Each part of a reply is left out, doubled in every place and misspelled, and the marks have to blame
   that slip alone. In the ordinary game, one slip in any heard verb of the right tone has to be marked
-  against that verb, or another that's as near. If you leave out a space, they can blame parts that are right.
+  against that verb, or another that's as near. However a sentence is spaced, each wrong space has to be
+  named, and no part blamed for it, except a negation that's wrongly joined to its verb or parted from it.
 - That making a puzzle succeeds, that no input causes a panic, and the rest of the dialogue and scoring.
 - That a seed's two games stay the same from one version to the next, for 103 seeds. The compiler
   checks that making them uses no clock or other outside source.
@@ -113,6 +118,6 @@ Only tested, besides what's named above:
 
 In src/, `meaning`, `grammar` and `tongue` are the language, and `english` is the player's.
 `evidence` defines the pairs, `tally` the daughter's counts, and `puzzle` makes up the examples and
-questions. `reply` and `reading` produce `marks`. `game` runs the dialogue, with `story`, `page` and
-`ending`.
+questions. `reply`, with `spacing`, and `reading` produce `marks`. `game` runs the dialogue, with
+`story`, `page` and `ending`.
 src/proofs has the lemmas about spelling, and `detective.tests` and `player.tests` are the solver.

@@ -130,6 +130,20 @@ pub fn Grammar.meaning(self, words: [Word]) -> Statement? {
   if @words(statement) == words { statement } else { none }
 }
 
+// Returns what the parts would mean if they were rightly divided into words.
+pub fn Grammar.unspaced_meaning(self, parts: [Part]) -> Statement? {
+  claim if result is some(statement) { @words(statement).flatten() == parts }
+
+  // For the gist, it's enough that each root begins a word.
+  var words: List<Word> = [[]]
+  for part in parts {
+    if part.is_root() { words.push([part]) } else { words[words.size - 1].push(part) }
+  }
+
+  statement = try gist(words)
+  if @words(statement).flatten() == parts { statement } else { none }
+}
+
 // Every sentence is understood as it was meant, so no sentence has two meanings.
 pub proof fn sentences_are_understood(grammar: Grammar, statement: Statement) {
   claim grammar.meaning(grammar.words(statement)) == statement

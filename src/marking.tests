@@ -15,7 +15,14 @@ fn Game.say(edit self, line: Str) -> List<Text> {
   @respond(line).lines.map(row => row.words().list().join(" "))
 }
 
-fn mistakes_on(page: [Text]) -> List<Text> { page.filter(line => line.starts_with("XX ")) }
+fn spaces_on(page: [Text]) -> List<Text> { page.filter(line => line.contains("space")) }
+
+// Returns every mark but those for spaces.
+fn marks_on(page: [Text]) -> List<Text> {
+  page.filter(line => line.cut(' ').0 is "ok" | "XX" and not line.contains("space"))
+}
+
+fn mistakes_on(page: [Text]) -> List<Text> { marks_on(page).filter(line => line.starts_with("XX")) }
 
 // Returns the two examples of each pair.
 fn pairs_on(page: [Text]) -> List<Text> {
@@ -62,8 +69,6 @@ fn Game.skip_to_end(edit self) -> Text {
   last
 }
 
-fn spaces_on(page: [Text]) -> List<Text> { page.filter(line => line.contains("space")) }
-
 test "a wrong space costs the point, but no part is blamed for it" {
   var game = after_skips(2)
   page = game.say(each("situs nodorsulan", "situsnodorsulan", "sit us nod or sulan"))
@@ -84,16 +89,16 @@ test "a wrong space costs the point, but no part is blamed for it" {
 test "each wrong space is pointed out" {
   var game = after_skips(2)
   expect spaces_on(game.say("sit usnodor su lan")) == [
-    `A space doesn't belong between "sit" and "us".`,
-    `A space is missing between "us" and "nodor".`,
-    `A space doesn't belong between "su" and "lan".`,
+    `XX ... a space doesn't belong between "sit" and "us"`,
+    `XX ... a space is missing between "us" and "nodor"`,
+    `XX ... a space doesn't belong between "su" and "lan"`,
   ]
 }
 
 test "a wrong part is marked beside a wrong space" {
   var game = after_skips(2)
   page = game.say("situs nodortubil")
-  expect spaces_on(page) == [`A space is missing between "nodor" and "tubil".`]
+  expect spaces_on(page) == [`XX ... a space is missing between "nodor" and "tubil"`]
   expect mistakes_on(page) == [`XX tubil doesn't mean "love" (compare 1 and 7)`]
   expect pairs_on(page) == love_pair
 }
@@ -132,10 +137,6 @@ fn spaced_at(letters: Str, breaks: Set<Int>) -> Text {
 
 fn toggle(edit breaks: Set<Int>, at: Int) {
   if breaks.has(at) { _ = breaks.swap_remove(at) } else { breaks.add(at) }
-}
-
-fn marks_on(page: [Text]) -> List<Text> {
-  page.filter(line => line.starts_with("ok ") or line.starts_with("XX "))
 }
 
 // Where a space is put in or taken out. An edge is that of a word or a negation.
@@ -188,7 +189,7 @@ test "however a sentence is spaced, each wrong space is named, and its parts are
     if typed.has(cuts[at]) == mended.has(cuts[at]) { continue }
     fault = if typed.has(cuts[at]) { "doesn't belong" } else { "is missing" }
     (before, after) = (letters[cuts[at - 1]..cuts[at]], letters[cuts[at]..cuts[at + 1]])
-    spaces.push("A space {fault} between \"{before}\" and \"{after}\".")
+    spaces.push("XX ... a space {fault} between \"{before}\" and \"{after}\"")
   }
 
   expect spaces_on(page) == spaces

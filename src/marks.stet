@@ -1,6 +1,7 @@
 // What the player is told about each part of an answer.
 import ./evidence { Example, Lesson, teaches }
 import ./grammar { Part }
+import ./spacing { WrongSpace }
 
 pub type Fault =
   | wrong(Part)  // Something else stands where this part should.
@@ -12,9 +13,10 @@ pub type Fault =
   | misread  // This one and the next are mistakes in a translation.
   | imagined(Part)
 
-pub type Verdict = right(Part) | mistake(Fault, Lesson)
+// A wrong space needs no pair, so it has no lesson.
+pub type Verdict = right(Part) | mistake(Fault, Lesson) | wrong_space(WrongSpace)
 
-// `text` is the part as it was written, and is empty for a part that's missing.
+// `text` is the part as it was written, and is empty for a part that's missing, or a space.
 pub data Mark { text: Text, verdict: Verdict }
 
 pub fn lesson_of(part: Part) -> Lesson {

@@ -120,6 +120,10 @@ fn verdict_text(verdict: Verdict, examples: [Example]) -> Text {
       pair = pair_for(examples, lesson)
       "{fault_text(fault)} (compare {pair.first + 1} and {pair.second + 1})"
     }
+    :wrong_space(space) => {
+      fault = if space.is_missing { "is missing" } else { "doesn't belong" }
+      "a space {fault} between \"{space.before}\" and \"{space.after}\""
+    }
   }
 }
 

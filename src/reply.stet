@@ -5,6 +5,7 @@ import ./grammar { Part, Slot, Word }
 import ./marks { Mark, are_alternatives, lesson_for_extra, lesson_of }
 import ./meaning { Statement, Topic }
 import ./puzzle { Audience }
+import ./spacing
 import ./tongue { Piece, Tongue }
 
 // The longest sentence has this many parts, so it has no more words however it's spaced.
@@ -343,5 +344,7 @@ pub fn judge(language: Tongue, audience: Audience, line: Str) -> Judgment {
   words = language.hear(line)
   letters = words.sum(word => word.sum(piece => piece.text.char_count()))
   if words.size > most_words or letters > most_letters { return :far_too_long }
-  :rejected(understood, fairest_marks(language, audience, words))
+  mended = spacing.mend(language, line)
+  spaces = mended.wrong_spaces.map(space => Mark { text: "", verdict: :wrong_space(space) })
+  :rejected(understood, fairest_marks(language, audience, language.hear(mended.line)) + spaces)
 }

@@ -140,10 +140,12 @@ test "a misspelled root is one mistake" (seed: Int, stage: Stage) {
 
 type Slip = insert(Part) | remove | new_word(Part) | join | move_to_end
 
+fn is_about_space(mark: Mark) -> Bool { mark.verdict is :wrong_space(_) }
+
 fn Setting.expect_help(self, judgment: Judgment) {
   :rejected(_, marked) = judgment else return
   lessons = lessons_to_review(marked)
-  expect not lessons.is_empty()
+  expect not lessons.is_empty() or marked.any(is_about_space)
   expect lessons.all(lesson => teaches(@audience.examples, lesson))
 }
 
@@ -153,6 +155,7 @@ fn Setting.expect_true_marks(self, words: [Word]) {
   typed = words.flatten()
   about_parts = marked.filter(
     mark => mark.verdict is not :mistake(:missing(_) | :ending_order | :word_order, _)
+      | :wrong_space(_)
   )
   expect about_parts.size == typed.size
   for at, part in typed {
@@ -162,6 +165,7 @@ fn Setting.expect_true_marks(self, words: [Word]) {
       :mistake(:wrong(wanted), lesson) => wanted != part and lesson == lesson_of(wanted)
       :mistake(:misplaced_negation, lesson) => part.is_negation() and lesson is :negation
       :mistake(fault, _) => fault is :extra
+      :wrong_space(_) => false
     }
   }
 
@@ -179,7 +183,7 @@ fn Setting.expect_true_marks(self, words: [Word]) {
   })
 }
 
-test "every rejected reply has a mistake, and every mistake has a pair" (
+test "every rejected reply has a mistake, and every mistake but a space has a pair" (
   seed: Int,
   stage: Stage,
   slips: List<(Slip, u8, u8)>,
@@ -259,7 +263,16 @@ test "a marker of negation is misplaced anywhere but in its own place" {
     }
 
     for words in ways_to_add(marker, others).filter(words => words != right) {
-      expect setting.judge_words(words) is :rejected(_, marked) and marked.has(expected)
+      :rejected(_, marked) = setting.judge_words(words) else panic("it isn't a sentence")
+
+      // If it's only run into the noun beside it, that's a missing space.
+      is_in_order = words.flatten() == right.flatten()
+      is_on_noun = words.any(word => word.has(marker) and word.any(part => part is :noun(_)))
+      expect marked.any(is_about_space) == (is_in_order and is_on_noun)
+
+      is_joined = words.any(word => word.has(marker) and word.any(part => part is :verb(_)))
+      should_join = right.size == 3
+      expect marked.has(expected) == (not is_in_order or is_joined != should_join)
     }
   }
 }

@@ -377,6 +377,12 @@ pub fn Tongue.understand(self, line: Str) -> Statement? {
   @grammar.meaning(words)
 }
 
+// Returns what the letters would mean if they had the right spaces between them.
+pub fn Tongue.understand_unspaced(self, letters: Str) -> Statement? {
+  pieces = @split(letters)
+  if is_known(pieces) { @grammar.unspaced_meaning(parts_of(pieces)) } else { none }
+}
+
 // Whatever the ambassador says can be typed back, with or without hyphens, and means the same.
 pub proof fn speech_is_understood(tongue: Tongue, statement: Statement, joint: Str) {
   require joint is "" | "-"
