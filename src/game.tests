@@ -421,3 +421,18 @@ test "later, they name day 2's first example" (seed: Int) {
     _ = game.skip(1)
   }
 }
+
+test "the seeds that had an ugly or an English word play to their end without it" {
+  var game = Game(each(427, 1155, 1310, 1467, 4546, 14902, 192409), each(Mode.all))
+  while not game.is_over() {
+    said = game.audience().examples.map(example => example.statement) + [game.answer()]
+    for word in said.flat_map(
+      statement => tongue.typed_words(game.puzzle.tongue.speak(statement))
+    ) {
+      expect not ["nazi", "sodom", "semen", "moron", "boner"].any(ugly => word.starts_with(ugly))
+      expect word[..] is not "dukes" | "loves"
+    }
+
+    _ = game.skip(1)
+  }
+}
