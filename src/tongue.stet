@@ -42,6 +42,9 @@ const shortest_root = 3
 // A root doesn't begin with one of these, which would make a rude or misleading English word.
 const unwanted_openings: List<Text> = ["dik", "kum", "naz", "not", "sem", "ret"]
 
+// No word begins with one of these, whichever of its parts the letters come from.
+const offensive_words: List<Text> = ["nazi", "sodom", "semen", "moron", "boner"]
+
 const all_consonants: List<Text> = ["b", "d", "k", "l", "m", "n", "r", "s", "t", "v", "z"]
 const all_vowels: List<Text> = ["a", "e", "i", "o", "u"]
 
@@ -118,7 +121,16 @@ fn all_roots() -> List<Part> {
   Noun.all.map(noun => Part.noun(noun)) + all_verbs().map(verb => Part.verb(verb))
 }
 
+fn is_unwanted(word: Str) -> Bool {
+  offensive_words.any(offensive => word.starts_with(offensive)) or english.is_noun_or_verb(word)
+}
+
 pub fn invent(edit rng: random.Rng) -> Tongue {
+  // No sentence has an unwanted word, even one that only the player would think of saying.
+  claim every statement: Statement {
+    every word in result.grammar.words(statement) { not is_unwanted(result.write_word(word)) }
+  }
+
   // Each language leaves out some letters, which gives it a sound of its own.
   consonants = rng.sample(all_consonants, 8)
   vowels = rng.sample(all_vowels, 4)

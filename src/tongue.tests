@@ -1,5 +1,5 @@
 import unicode
-import ./meaning { Phrase, Verb }
+import ./meaning { Owner, Phrase, Verb }
 
 fn tongue_of(seed: Int) -> Tongue {
   var rng = random.new(seed)
@@ -97,4 +97,53 @@ test "every verb is found whole after a misspelling" {
     root = tongue.spelling(:verb(verb))
     expect hyphenated(tongue, "xy{root}") == "(xy)-{root}"
   }
+}
+
+// Returns sentences that between them have each root with every choice of endings or negation.
+fn sample_sentences(tongue: Tongue) -> List<Text> {
+  var sentences = List<Text>()
+  owners: List<Owner?> = [none, :my, :your]
+  for noun in Noun.all {
+    for owner in owners {
+      for is_plural in [false, true] {
+        phrase = Phrase { noun, is_plural, owner }
+        verb = all_verbs()[sentences.size % 8]
+        is_negated = sentences.size / 8 % 2 == 1
+        sentences.push(tongue.speak(Statement {
+          subject: phrase,
+          verb,
+          is_negated,
+          object: phrase,
+        }))
+      }
+    }
+  }
+
+  sentences
+}
+
+fn has_ugly_word(tongue: Tongue) -> Bool {
+  var english_words = Noun.all.flat_map(noun => ["{noun.singular}", "{noun.plural}"])
+  for verb in all_verbs().map(english.verb_text) { english_words += ["{verb}", "{verb}s"] }
+  sample_sentences(tongue)
+    .join(" ")
+    .words()
+    .any(
+      word => english_words.has(word)
+        or ["nazi", "sodom", "semen", "moron", "boner"].any(ugly => word.starts_with(ugly))
+    )
+}
+
+// The first tongue that each of these draws has such a word: a noun, a bare verb, or a verb with
+// negation before it, after it or on both sides.
+const unlucky_seeds: List<Int> = [
+  87, 1155, 7811, 1650, 2351, 8329, 760, 1611, 17036, 64978, 86054, 618, 1467, 35111,
+]
+
+test "no word is offensive, or is one of the game's nouns or verbs in English" (seed: Int) {
+  expect not has_ugly_word(tongue_of(seed))
+}
+
+test "nor is it in a seed that has to draw again" {
+  expect not has_ugly_word(tongue_of(each(unlucky_seeds)))
 }
