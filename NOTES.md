@@ -21,6 +21,8 @@ None.
 10. In the hard game, the examples and tallies so far settle what every example really means. Without
     its tally, a day's examples never settle which of its two new roots is the kind one.
 11. An `ask` never answers a question, never costs a point, and changes nothing that's printed later.
+12. No word of a tongue, with any endings or negation, begins with `nazi`, `sodom`, `semen`, `moron` or
+    `boner`, or is one of the game's English nouns or verbs, such as `dukes` or `loves`.
 
 ## Other rules
 - The interpreter makes every opinion plain praise, even a lukewarm one such as "does not hate". He
@@ -56,6 +58,8 @@ None.
 - If a new root is only ever heard negated, I can't tell that its marker isn't part of the root. That
   day's tally rules this out too, even in a tongue where the marker is a word of its own.
 - A pair for a verb's root is followed by the tally of that verb's day. No other pair has one.
+- A seed whose first tongue would break rule 12 draws another, and every other seed keeps its own. A
+  noun's root is no word without its endings, so it may still be spelled `dukes`.
 - The search is spelled `notes`, though in a few tongues that's a word. When a reply is due, a whole
   sentence that begins with it is the reply, and any other line that begins with it is the command.
 - "My" and "your" are translated as they're spoken, and don't change with the speaker.

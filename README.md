@@ -11,6 +11,9 @@ turns every opinion into praise. His small daughter doesn't.
 On each of four days you work out two remarks, in English, and compose a reply in his tongue. If you
 go wrong, each word part is marked, and you're pointed to two examples that isolate the mistake.
 
+Only a short list of words is kept out of the tongues: those that begin with one of five offensive
+English words, and the game's own nouns and verbs. Any other word may turn up by chance.
+
 ## Playing
 
     stet build
@@ -65,6 +68,8 @@ Proved, provided that the program doesn't crash or hang:
 - The interpreter keeps a sentence's people and objects, and makes its opinion plain praise, so
   "hates" and "does not love" both become "loves". The child's translations are exact.
 - In every tongue, each word part has a spelling, and no two begin with the same two letters.
+- No sentence of any tongue has a word that the short list rules out. That the list is matched rightly,
+  and that a seed only draws another tongue when it has to, are only tested.
 - Any sentence can be typed back, with or without hyphens between its parts, and means just what was
   meant. So no sentence has two meanings. No other words are taken for that sentence.
 - A reply is accepted exactly when it has the people, objects and tone that are wanted, and in the

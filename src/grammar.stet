@@ -1,6 +1,6 @@
 // How a statement is laid out as words and their parts. How the parts sound is up to tongue.stet.
 import random
-import ./meaning { Noun, Owner, Phrase, Role, Statement, Verb }
+import ./meaning { Noun, Owner, Phrase, Role, Statement, Verb, all_phrases, all_verbs }
 
 // The two markers of negation are named for the side of the verb that they stand on.
 pub type Part =
@@ -90,6 +90,32 @@ pub fn Grammar.slot_words(self, statement: Statement, slot: Slot) -> List<Word> 
 pub fn Grammar.words(self, statement: Statement) -> List<Word> {
   [first, second, third] = @word_order.slots
   @slot_words(statement, first) + @slot_words(statement, second) + @slot_words(statement, third)
+}
+
+fn Grammar.all_noun_words(self) -> List<Word> {
+  claim every phrase: Phrase {
+    result.has(@noun_word(phrase, :subject)) and result.has(@noun_word(phrase, :object))
+  }
+
+  all_phrases().map(phrase => @noun_word(phrase, :subject))
+    + all_phrases().map(phrase => @noun_word(phrase, :object))
+}
+
+fn Grammar.all_verb_words(self) -> List<Word> {
+  claim every verb: Verb {
+    every word in @verb_words(verb, false) + @verb_words(verb, true) { result.has(word) }
+  }
+
+  all_verbs().flat_map(verb => @verb_words(verb, false) + @verb_words(verb, true))
+}
+
+// Returns every word that a sentence could have.
+pub fn Grammar.all_words(self) -> List<Word> {
+  claim every statement: Statement {
+    every word in @words(statement) { result.has(word) }
+  }
+
+  @all_noun_words() + @all_verb_words()
 }
 
 fn phrase_in(word: [Part]) -> Phrase? {

@@ -43,7 +43,19 @@ pub table Tone | has_kind_verb: Bool | is_negated: Bool {
 pub fn Verb.opposite(self) -> Verb { Verb { topic: @topic, is_kind: not @is_kind } }
 
 pub fn all_verbs() -> List<Verb> {
+  claim every verb: Verb { result.has(verb) }
+
   Topic.all.flat_map(topic => [Verb { topic, is_kind: true }, Verb { topic, is_kind: false }])
+}
+
+pub fn all_phrases() -> List<Phrase> {
+  claim every phrase: Phrase { result.has(phrase) }
+
+  owners: List<Owner?> = [none, :my, :your]
+  Noun.all.flat_map(noun => owners.flat_map(owner => [
+    Phrase { noun, owner },
+    Phrase { noun, is_plural: true, owner },
+  ]))
 }
 
 pub fn Statement.is_unkind(self) -> Bool { @verb.is_kind == @is_negated }

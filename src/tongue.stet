@@ -121,16 +121,7 @@ fn all_roots() -> List<Part> {
   Noun.all.map(noun => Part.noun(noun)) + all_verbs().map(verb => Part.verb(verb))
 }
 
-fn is_unwanted(word: Str) -> Bool {
-  offensive_words.any(offensive => word.starts_with(offensive)) or english.is_noun_or_verb(word)
-}
-
-pub fn invent(edit rng: random.Rng) -> Tongue {
-  // No sentence has an unwanted word, even one that only the player would think of saying.
-  claim every statement: Statement {
-    every word in result.grammar.words(statement) { not is_unwanted(result.write_word(word)) }
-  }
-
+fn draw(edit rng: random.Rng) -> Tongue {
   // Each language leaves out some letters, which gives it a sound of its own.
   consonants = rng.sample(all_consonants, 8)
   vowels = rng.sample(all_vowels, 4)
@@ -156,6 +147,25 @@ pub fn invent(edit rng: random.Rng) -> Tongue {
   }
 
   Tongue { grammar: grammar.invent(edit rng), spellings }
+}
+
+fn is_unwanted(word: Str) -> Bool {
+  offensive_words.any(offensive => word.starts_with(offensive)) or english.is_noun_or_verb(word)
+}
+
+pub fn invent(edit rng: random.Rng) -> Tongue {
+  // No sentence has an unwanted word, even one that only the player would think of saying.
+  claim every statement: Statement {
+    every word in result.grammar.words(statement) { not is_unwanted(result.write_word(word)) }
+  }
+
+  // Players note their seeds down, so each keeps its first draw if it can.
+  loop {
+    drawn = draw(edit rng)
+    if not drawn.grammar.all_words().any(word => is_unwanted(drawn.write_word(word))) {
+      return drawn
+    }
+  }
 }
 
 pub fn Tongue.spelling(self, part: Part) -> Str {

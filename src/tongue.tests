@@ -147,3 +147,11 @@ test "no word is offensive, or is one of the game's nouns or verbs in English" (
 test "nor is it in a seed that has to draw again" {
   expect not has_ugly_word(tongue_of(each(unlucky_seeds)))
 }
+
+test "any other seed keeps its first draw, and so its puzzle" {
+  var first = random.new(each(0..300))
+  var rng = copy first
+  drawn = draw(edit first)
+  is_kept = invent(edit rng) == drawn and rng.below(1 << 40) == first.below(1 << 40)
+  expect is_kept == not has_ugly_word(drawn)
+}

@@ -15,5 +15,5 @@ expect_sum() {
   [ "$sum" = "$expected" ] || { echo "some seed's puzzle has changed: the sum is $sum $*"; exit 1; }
 }
 
-expect_sum '546891581 293153'
-expect_sum '3776247385 343213' --hard
+expect_sum '2725119051 293016'
+expect_sum '2751097382 343074' --hard
