@@ -436,3 +436,19 @@ test "the seeds that had an ugly or an English word play to their end without it
     _ = game.skip(1)
   }
 }
+
+test "an emoji or an invisible character doesn't spoil a right answer" {
+  var game = Game(1)
+  expect game.say("ask situs lumor sulan \u{2714}\u{fe0f}")
+    .starts_with(` Interpreter: "The cook loves the carpet."`)
+  expect game.say("hates \u{2764}\u{fe0f}").starts_with(" Right.")
+  _ = game.skip(1)
+  line = each(
+    "situs nodor sulan \u{2764}\u{fe0f}",
+    "situs nodor sulan \u{1f937}\u{200d}\u{2642}\u{fe0f}",
+    "situs nodor sulan\u{200b}",
+    "situs no\u{ad}dor sulan",
+  )
+  expect game.say(line).starts_with(" Well said.")
+  expect game.skip(9).contains("You got 2 of 12")
+}
