@@ -452,3 +452,24 @@ test "an emoji or an invisible character doesn't spoil a right answer" {
   expect game.say(line).starts_with(" Well said.")
   expect game.skip(9).contains("You got 2 of 12")
 }
+
+test "nor does either change what any other line does" (seed: Int, question: u8, place: u8) {
+  start = Game { ..Game(seed, each(Mode.all)), finished: Int(question) % 12 }
+  ask = "ask {start.puzzle.tongue.speak(start.answer())}"
+  for line in [
+    "",
+    "notes cook",
+    "hint",
+    "skip",
+    "quit",
+    ask,
+    start.wrong_line(),
+    start.right_line(),
+  ] {
+    at = Int(place) % (line.size + 1)
+    typed = "\u{2139}\u{fe0f}{line[..at]}\u{2060}{line[at..]}7\u{fe0f}\u{20e3}"
+    var plain = copy start, decorated = copy start
+    expect decorated.say(typed) == plain.say(line)
+    expect decorated == plain
+  }
+}
