@@ -42,8 +42,10 @@ None.
   swapped, in the root or its negation. If two verbs are that near, either will do.
 - The tones are distinct: "does not love" isn't accepted for "hates", in a reply or a translation.
 - Word order is part of the grammar, so a reply in another order is wrong even if its endings are right.
-- Capitals, punctuation and symbols around words, and hyphens or dashes in a reply are ignored. Any
-  kind of space separates words, and so does a comma (","), but no other punctuation does.
+- Capitals, punctuation, symbols and emoji around words, and hyphens or dashes in a reply are ignored.
+  Any kind of space separates words, and so does a comma (","), but no other punctuation does.
+- Format characters, variation selectors and Unicode's other invisible characters are ignored anywhere
+  in any line, so a zero-width space doesn't separate words. A digit's keycap is an emoji, not a number.
 - In English, "the" and agreement are optional, and where the interpreter has spoken, the opinion
   alone is enough.
 - After its examples, `notes` lists the English verbs of the days so far. `notes TEXT` does so only if

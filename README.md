@@ -97,8 +97,8 @@ Proved, provided that the program doesn't crash or hang:
 All of those proofs stop short of two things, which are only tested:
 - What's printed: that the examples, questions, Queen's instructions, pairs, tallies and score on the
   screen are the ones that the proofs are about, and that their English is right.
-- How your line is tidied before it's read: that a comma counts as a space, and that capitals and the
-  punctuation around words are ignored, and nothing more.
+- How your line is tidied before it's read: that a comma counts as a space, and that capitals,
+  invisible characters, and the punctuation and emoji around words are ignored, and nothing more.
 
 Checked whenever a puzzle is made: each root, ending and rule that a question needs has a pair among
 the examples so far.

@@ -27,9 +27,42 @@ pub fn write(statement: Statement) -> Text {
   "{opening} {opinion_text(statement)} {phrase_text(statement.object)}."
 }
 
+// This makes an emoji of the digit before it.
+const keycap: Char = '\u{20e3}'
+
+// The first and last code of each range, including those that are set aside for later emoji.
+const pictographs: List<(Int, Int)> = (unicode.property_ranges("Extended_Pictographic")
+    else panic("Unicode has that property")).chunks(2)
+  .map(range => (range[0], range[1]))
+
+// Most emoji are symbols to Unicode, but not all.
+fn is_emoji(char: Char) -> Bool {
+  code = Int(char)
+  char == keycap or (code > 0x7f and pictographs.any(((first, last)) => first <= code <= last))
+}
+
 // A proof can't see into Unicode's tables, so this names the letters of the tongues itself.
 fn is_punctuation(char: Char) -> Bool {
-  char is not 'a'..='z' and unicode.is_punctuation_or_symbol(char)
+  char is not 'a'..='z' and (unicode.is_punctuation_or_symbol(char) or is_emoji(char))
+}
+
+// Variation selectors are among the characters that Unicode calls ignorable.
+fn is_invisible(char: Char) -> Bool {
+  unicode.category(char) is :format or unicode.is_default_ignorable(char)
+}
+
+// Drops whatever prints nothing. A keycap's digit goes too, or trimming would leave it behind.
+fn tidied(line: Str) -> Text {
+  claim if is_printable_ascii(line) { result == line }
+
+  if is_printable_ascii(line) { return line }
+  var text = ""
+  for char in line.chars {
+    if char == keycap and text.bytes.last() is some('0'..='9') { _ = text.pop() }
+    if not is_invisible(char) { text.push_char(char) }
+  }
+
+  text
 }
 
 pub spec fn is_letters(text: [u8]) -> Bool {
@@ -51,15 +84,15 @@ fn split_at_spaces(line: Str) -> List<Str> {
   if is_printable_ascii(line) { line.words().list() } else { unicode.words(line) }
 }
 
-// Returns a typed line's words, in lower case and without the punctuation around them. A comma
-// separates them just as a space does.
+// Returns a typed line's words, in lower case and without the punctuation or emoji around them. A
+// comma separates them just as a space does.
 pub fn words_of(line: Str) -> List<Text> {
   spec spaced = line.replace(",", " ")
   spec is_plain = is_printable_ascii(spaced)
     and every word in spaced.word_list() { word.size > 0 and is_letters(word) }
   claim if is_plain { result == spaced.word_list() }
 
-  words = split_at_spaces(line.replace(",", " ")).map(word => bare(word))
+  words = split_at_spaces(tidied(line.replace(",", " "))).map(word => bare(word))
   words.filter(word => word != "")
 }
 

@@ -14,6 +14,7 @@ many() { yes "$1" | head -n 1000000 | tr -d '\n'; echo; }
   printf 'ask '; many 'us'
   many 'situs '
   many 'us'
+  many "$(printf 'Si\302\255tus \342\235\244\357\270\217 ')"  # a soft hyphen, and a heart
   echo quit
 } > lines
 
@@ -21,7 +22,7 @@ for mode in '' --hard; do
   "$PROGRAM" --seed 1 $mode < lines > out
   grep -q 'I found no opinion in that' out
   grep -q 'Nothing in your notes has that' out
-  [ "$(grep -c "That's a speech" out)" = 2 ]
+  [ "$(grep -c "That's a speech" out)" = 3 ]
   [ "$(grep -c 'can make nothing of that' out)" = 2 ]
   grep -q "can't help you just now" out
   grep -q 'You slip away' out
