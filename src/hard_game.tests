@@ -187,3 +187,29 @@ test "a search has just the tallies that name an example which it lists" {
       == so_far.filter(tally => read_tallies(tally)[0].positions.any(at => listed.has(at)))
   }
 }
+
+// Returns the number of each example that the search lists, and the blocks that follow them.
+fn Game.search(edit self, line: Str) -> (List<Int>, List<Text>) {
+  page = @respond(line)
+  numbers = page.lines.filter_map(row => read_example(row)).map(((number, _)) => number)
+  blocks = blocks_of(page)
+  expect blocks.last() == @say("").last()
+  (numbers, blocks[..blocks.size - 1].filter(block => not block.starts_with("Your notes.")))
+}
+
+test "the examples of a tally can be looked up by number" {
+  var game = Game(1, :hard)
+  tally: Text = "His daughter counts on her fingers: of 2, 4 and 5, exactly one is unkind."
+  expect game.search("notes 2") == ([2], [tally])
+  expect game.search("notes 5, 2 and 4 2") == ([2, 4, 5], [tally])
+  expect game.search("notes 6 8") == ([6], [])
+  for number in ["0", "8", "99999999999999999999999"] {
+    expect game.search("notes {number}") == ([], ["Nothing in your notes has that."])
+  }
+}
+
+test "a number doesn't find the examples whose numbers contain it" {
+  var game = after_skips(3)
+  expect game.search("notes 1") == ([1], [])
+  expect game.search("notes 2 11") == ([2, 11], daily_tallies(1).first_items(2))
+}
