@@ -3,6 +3,7 @@
 import ./game { Game }
 import ./page { Page }
 import ./player { read_example, read_tallies }
+import ./puzzle
 
 // Returns each paragraph, with any rows below it, as one line with single spaces.
 fn blocks_of(page: Page) -> List<Text> {
@@ -212,4 +213,39 @@ test "a number doesn't find the examples whose numbers contain it" {
   var game = after_skips(3)
   expect game.search("notes 1") == ([1], [])
   expect game.search("notes 2 11") == ([2, 11], daily_tallies(1).first_items(2))
+}
+
+type Number = Int where 0 <= it <= 40
+type Separator = space | comma | conjunction
+
+test "numbers find just the examples so far that have them, in either game" (
+  seed: Int,
+  question: u8,
+  first: Number,
+  rest: List<(Separator, Number)>,
+) {
+  var game = Game(seed, each(puzzle.Mode.all)), line = "notes {first}"
+  for _ in 0..question % 12 { _ = game.respond("skip") }
+  for (separator, number) in rest { line += "{[" ", ",", " and "][Int(separator)]}{number}" }
+  asked = [first] + rest.map(((_, number)) => number)
+
+  (so_far, after) = game.search("notes")
+  wanted = so_far.filter(number => asked.has(number))
+  var expected = after.filter(
+    block => is_tally(block) and read_tallies(block)[0].positions.any(at => wanted.has(at + 1))
+  )
+  if wanted.is_empty() { expected = ["Nothing in your notes has that."] }
+  before = copy game
+  expect game.search(line) == (wanted, expected) and game == before
+}
+
+test "a number with anything else is searched for as text, and so is a lone and" {
+  var game = after_skips(9)
+  line = each("notes 2 cook", "notes 1-2", "notes 1.2", "notes 2nd", "notes and")
+  expect game.search(line) == ([], ["Nothing in your notes has that."])
+}
+
+test "a number that's too large for any example doesn't hide the rest" {
+  var game = Game(1, :hard)
+  expect game.search("notes 99999999999999999999999 and 6") == ([6], [])
 }
