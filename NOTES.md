@@ -50,6 +50,8 @@ None.
   alone is enough.
 - After its examples, `notes` lists the English verbs of the days so far. `notes TEXT` does so only if
   one of those verbs contains TEXT, so "hate" finds them and "hates" doesn't.
+- `notes` with only numbers, and perhaps "and", lists the examples so far that have exactly those
+  numbers, once each and in order. Other numbers find nothing. "2-4" is text, and not a range.
 - After the verbs, a bare `notes` says that no verb is negated yet, or from which example one may be.
 - Between its examples and the verbs, `notes` prints each tally that names an example which it lists,
   earliest first. It doesn't search a tally's own words.

@@ -23,7 +23,8 @@ English words, and the game's own nouns and verbs. Any other word may turn up by
 
 Type an answer, or `notes`, `notes TEXT`, `ask TEXT`, `hint`, `skip`, `help` or `quit`. Nothing is saved.
 Your notes have every example so far and each day's kind and rude verbs in English, and say from
-which example a verb may be negated.
+which example a verb may be negated. To look examples up by number, type the likes of `notes 2` or
+`notes 2, 4 and 5`.
 
 In either game, `ask` tries a sentence of the ambassador's tongue on the interpreter. Type it as you
 would a reply, with any parts that you like, heard or not:

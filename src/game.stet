@@ -33,6 +33,7 @@ type Interpretation = translated(Statement) | not_a_sentence | unavailable
 const command_help: List<Text> = [
   "notes        list every example so far",
   "notes TEXT   list those that contain TEXT, in either language",
+  "notes 2 5    list those with these numbers",
   "ask TEXT     try a sentence of the tongue on the interpreter, for free",
   "hint         show a pair of examples that helps with this question",
   "skip         be told the answer, and move on",
@@ -255,10 +256,23 @@ fn Game.negation_note(self) -> Text {
   "From example {@puzzle.audiences[Int(Stage.banquet)].first_new + 1} on, a verb may be negated."
 }
 
+// Returns the numbers in a search that has nothing else but "and". One that's too large for an Int
+// is no example's, so it's left out.
+fn numbers_in(search: Str) -> List<Int>? {
+  words = search.words().filter(word => word != "and")
+  if words.is_empty() or not words.all(word => word.bytes.all(byte => byte.is_digit())) {
+    return none
+  }
+
+  words.filter_map(word => word.to_int())
+}
+
 fn Game.show_notes(self, edit page: Page, search: Str) {
   examples = @audience().examples
   wanted = tongue.without_hyphens(search)
+  numbers = numbers_in(search)
   found = List.filled_by(examples.size, at => at).filter(at => {
+    if numbers is some(listed) { return listed.has(at + 1) }
     @puzzle.tongue.speak(examples[at].statement).contains(wanted)
       or english.write(examples[at].translation()).lower_ascii().contains(wanted)
   })

@@ -76,7 +76,7 @@ test "hints go through every pair that the answer needs, at every question" (see
 test "skip gives the answer, help changes nothing, and quit ends the game" {
   var game = Game(1)
   expect game.say("skip").contains("The cook hates the poet.")
-  expect game.say("help").contains("notes TEXT")
+  expect ["notes TEXT", "notes 2 5"].all(form => game.say("help").contains(form))
   expect game.finished == 1 and not game.is_over()
   expect game.say("quit").contains("--seed 1")
   expect game.is_over()
