@@ -71,8 +71,9 @@ None.
   been heard yet, no pair can isolate it. The player is shown a pair for that word's root, role or
   negation instead.
 - Any mistake in the order of three endings gets the pair that adds the plural, which shows all three.
-- A slip that turns its whole word into other parts is marked as a choice of those. A misspelled word
-  that contains a verb may be too, unless it's one slip from a heard verb of the asked tone.
+- A slip that turns its whole word into other parts is marked as a choice of those, and as a wrong
+  space too if other spaces would make a sentence of them. A misspelled word that contains a verb may
+  be taken for that verb, unless it's one slip from a heard verb of the asked tone.
 - A marked reply that spells a sentence of the tongue but for its spaces is refused, and costs the
   point. Each wrong space is named, and the parts are marked as if they had been spaced rightly. But
   a negation that's wrongly joined to its verb, or parted from it, is out of its place, and has a pair.

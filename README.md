@@ -69,8 +69,9 @@ Proved, provided that the program doesn't crash or hang:
 - The interpreter keeps a sentence's people and objects, and makes its opinion plain praise, so
   "hates" and "does not love" both become "loves". The child's translations are exact.
 - In every tongue, each word part has a spelling, and no two begin with the same two letters.
-- No sentence of any tongue has a word that the short list rules out. That the list is matched rightly,
-  and that a seed only draws another tongue when it has to, are only tested.
+- Each tongue is checked against the short list as it's drawn, and the check misses no word of any
+  sentence. That the list is matched rightly, and that a seed only draws again when it has to, are
+  only tested.
 - Any sentence can be typed back, with or without hyphens between its parts, and means just what was
   meant. So no sentence has two meanings. No other words are taken for that sentence.
 - A reply is accepted exactly when it has the people, objects and tone that are wanted, and in the
@@ -114,8 +115,10 @@ Only tested, besides what's named above:
 - That a wrong answer is marked, and that the marks name the right part and say what it really does.
   Each part of a reply is left out, doubled in every place and misspelled, and the marks have to blame
   that slip alone. In the ordinary game, one slip in any heard verb of the right tone has to be marked
-  against that verb, or another that's as near. However a sentence is spaced, each wrong space has to be
-  named, and no part blamed for it, except a negation that's wrongly joined to its verb or parted from it.
+  against that verb, or another that's as near, unless the slip spells other parts.
+- That each wrong space in a sentence is named, and no part is blamed for it, except a negation that's
+  wrongly joined to its verb or parted from it.
+- That a search of the notes, by text or by number, lists the right examples, and none before its day.
 - That making a puzzle succeeds, that no input causes a panic, and the rest of the dialogue and scoring.
 - That a seed's two games stay the same from one version to the next, for 103 seeds. The compiler
   checks that making them uses no clock or other outside source.
