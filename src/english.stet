@@ -30,10 +30,14 @@ pub fn write(statement: Statement) -> Text {
 // This makes an emoji of the digit before it.
 const keycap: Char = '\u{20e3}'
 
-// The first and last code of each range, including those that are set aside for later emoji.
-const pictographs: List<(Int, Int)> = (unicode.property_ranges("Extended_Pictographic")
-    else panic("Unicode has that property")).chunks(2)
-  .map(range => (range[0], range[1]))
+// Returns the first and last code of each range of characters that have the property.
+fn ranges_with(property: Str) -> List<(Int, Int)> {
+  codes = unicode.property_ranges(property) else panic("Unicode has that property")
+  codes.chunks(2).map(range => (range[0], range[1]))
+}
+
+// These take in the codes that are set aside for later emoji.
+const pictographs: List<(Int, Int)> = ranges_with("Extended_Pictographic")
 
 // Most emoji are symbols to Unicode, but not all.
 fn is_emoji(char: Char) -> Bool {
