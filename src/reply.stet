@@ -1,5 +1,4 @@
 // Judges a reply by its meaning, and if that's wrong, marks each of its parts.
-import spelling
 import ./evidence { Example, Lesson, teaches }
 import ./grammar { Part, Slot, Word }
 import ./marks { Mark, are_alternatives, lesson_for_extra, lesson_of }
@@ -274,7 +273,18 @@ fn Comparison.misspelled_verb(self) -> Text? {
 }
 
 // A slip is a letter that's added, dropped or changed, or two neighbors that are swapped.
-fn is_slip_for(typed: Str, meant: Str) -> Bool { spelling.distance(typed, meant, 1) is not none }
+fn is_slip_for(typed: Str, meant: Str) -> Bool {
+  (a, b) = (typed.char_list(), meant.char_list())
+  var same = 0
+  while same < min(a.size, b.size) and a[same] == b[same] { same += 1 }
+  (got, wanted) = (a[same..], b[same..])
+  if got.is_empty() or wanted.is_empty() { return got.size + wanted.size == 1 }
+  is_swap = min(got.size, wanted.size) >= 2
+    and got[0] == wanted[1]
+    and got[1] == wanted[0]
+    and got[2..] == wanted[2..]
+  got[1..] == wanted or got == wanted[1..] or got[1..] == wanted[1..] or is_swap
+}
 
 // Returns the topics of the heard verbs that would do, and that are one slip from the typed one.
 fn topics_near(language: Tongue, audience: Audience, typed: Str) -> List<Topic> {

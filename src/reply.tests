@@ -525,6 +525,20 @@ fn slips_of(word: Str, letter: Char) -> List<Text> {
   found
 }
 
+type ShortWord = List<Letter> where it.size <= 5
+type Letter = a | b | c
+
+test "just those are slips" (typed: ShortWord, meant: ShortWord) {
+  (one, other) =
+    (typed.map(letter => letter.name).join(""), meant.map(letter => letter.name).join(""))
+  slips = "abc".char_list().flat_map(letter => slips_of(other, letter))
+  for text in [one] + slips {
+    expect is_slip_for(text, other) == (text != other and slips.has(text))
+  }
+}
+
+expect is_slip_for("sul\u{e9}n", "sulan")
+
 fn Setting.right_texts(self, topic: Topic) -> List<Text> {
   tongue.typed_words(@language.speak(@audience.brief.on_topic(topic)))
 }
