@@ -1,20 +1,12 @@
-// Checks the command `ask`. With seed 1, "sulan" is "love", "tubil" is "hate", "duris" is "admire",
-// "dasur" is "despise", and "on" negates.
+// Checks the command `ask`.
 import ./english
 import ./game { Game }
+import ./helpers { after_skips, say, skip, text_of }
 import ./meaning { Statement, Verb }
 import ./puzzle { Mode }
 
 const nonsense = "The interpreter can make nothing of that."
 const refusal = "The interpreter can't help you just now."
-
-fn after_skips(questions: Int, seed: Int = 1, mode: Mode = :ordinary) -> Game {
-  var game = Game(seed, mode)
-  for _ in 0..questions { _ = game.respond("skip") }
-  game
-}
-
-fn Game.say(edit self, line: Str) -> Text { @respond(line).lines[1..].join(" ") }
 
 // The line gets just that paragraph and the question, and leaves the game as it was.
 fn Game.expect_answer(edit self, line: Str, paragraph: Str) {
@@ -34,8 +26,8 @@ test "a sentence is translated, and doesn't join the notes" {
     game.expect_answer(line, `Interpreter: "The cook loves the carpet."`)
   }
 
-  expect game.say("") == `In English, what does "situs tinomor tubil" really mean?`
-  expect game.say("notes").count(" The ") == 7
+  expect say(edit game, "") == `In English, what does "situs tinomor tubil" really mean?`
+  expect say(edit game, "notes").count(" The ") == 7
 }
 
 test "it may use parts that haven't been heard" {
@@ -61,21 +53,20 @@ test "anything but a sentence gets no translation, marks or pair" {
 test "he can't help with an aside, or with the last reply" {
   var game = after_skips(1)
   for line in ["ask tinomus sitor sulan", "ask qqq", "ask"] { game.expect_answer(line, refusal) }
-  expect game.say("") == `In English, what does "tinomus sitor sulan" really mean?`
-  for _ in 0..10 { _ = game.say("skip") }
+  expect say(edit game, "") == `In English, what does "tinomus sitor sulan" really mean?`
+  _ = skip(edit game, 10)
   game.expect_answer("ask situs lumor sulan", refusal)
-  expect game.say("").starts_with(`The Queen whispers, "Enough tact."`)
+  expect say(edit game, "").starts_with(`The Queen whispers, "Enough tact."`)
 }
 
 test "a reply can be tried out for free" {
   var game = Game(1)
-  for line in ["hates", "the poet loves the cook"] { _ = game.say(line) }
+  for line in ["hates", "the poet loves the cook"] { _ = say(edit game, line) }
   game.expect_answer("ask situs nod sulan", nonsense)
   game.expect_answer("ask situs nodor sulan", `Interpreter: "The cook loves the duke."`)
-  expect game.say("").starts_with(`The Queen whispers, "Be gracious."`)
-  expect game.say("situs nodor sulan").starts_with("Well said.")
-  for _ in 0..8 { _ = game.say("skip") }
-  expect game.say("skip").contains("You got 3 of 12")
+  expect say(edit game, "").starts_with(`The Queen whispers, "Be gracious."`)
+  expect say(edit game, "situs nodor sulan").starts_with("Well said.")
+  expect skip(edit game, 9).contains("You got 3 of 12")
 }
 
 test "in the hard game no tally follows, and the day's two roots sound alike" {
@@ -84,7 +75,7 @@ test "in the hard game no tally follows, and the day's two roots sound alike" {
     game.expect_answer(line, `Interpreter: "The duke admires the wig."`)
   }
 
-  expect game.say("") == `In English, what does "nodus lumor dasur on" really mean?`
+  expect say(edit game, "") == `In English, what does "nodus lumor dasur on" really mean?`
 }
 
 test "asking about the question's own sentence doesn't give its answer away" {
@@ -110,7 +101,7 @@ test "he makes plain praise of any sentence, at all but five questions" (
       game.expect_answer("{line}q", if is_away { refusal } else { nonsense })
     }
 
-    _ = game.say("skip")
+    _ = say(edit game, "skip")
   }
 }
 
@@ -123,6 +114,6 @@ test "no sentence begins with a vowel, so no reply is taken for an ask" (
 
 test "the opening and help tell of the command" {
   var game = Game(1, each(Mode.all))
-  expect game.opening().lines.join(" ").contains("type ask and then the sentence")
-  expect game.say("help").contains(" ask TEXT ")
+  expect text_of(game.opening()).contains("type ask and then the sentence")
+  expect say(edit game, "help").contains(" ask TEXT ")
 }

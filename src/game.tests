@@ -1,7 +1,6 @@
 import unicode
 import ./grammar { Part }
-
-fn Game.say(edit self, line: Str) -> Text { @respond(line).lines.join(" ") }
+import ./helpers { after_skips, say, skip }
 
 fn Game.right_line(self) -> Text {
   if @question() is :reply { @puzzle.tongue.speak(@answer()) } else { english.write(@answer()) }
@@ -15,9 +14,9 @@ fn Game.wrong_line(self) -> Text {
 test "a right answer moves on, and a wrong one is explained and asked again" (seed: Int) {
   var game = Game(seed, each(Mode.all))
   for finished in 0..12 {
-    expect game.say(game.wrong_line()).contains("These differ only in whether the root is")
+    expect say(edit game, game.wrong_line()).contains("These differ only in whether the root is")
     expect game.finished == finished
-    _ = game.say(game.right_line())
+    _ = say(edit game, game.right_line())
   }
 
   expect game.is_over()
@@ -25,41 +24,41 @@ test "a right answer moves on, and a wrong one is explained and asked again" (se
 
 test "the opinion alone answers a translated remark, but not an aside" {
   var game = Game(1)
-  expect game.say("hates").contains("sit-us tinom-or tubil  =  The cook hates the poet.")
-  expect game.say("loves").contains("Say who has the opinion")
+  expect say(edit game, "hates").contains("sit-us tinom-or tubil  =  The cook hates the poet.")
+  expect say(edit game, "loves").contains("Say who has the opinion")
   expect game.finished == 1
 }
 
 test "a grammatical reply that's wrong is translated back" {
-  var game = Game { ..Game(1), finished: 2 }
-  expect game.say("tarus sitor tubil").contains("You said: \"The statue hates the cook.\"")
-  expect game.say("nodor situs sulan").contains("That isn't a sentence in his tongue.")
+  var game = after_skips(2)
+  expect say(edit game, "tarus sitor tubil").contains("You said: \"The statue hates the cook.\"")
+  expect say(edit game, "nodor situs sulan").contains("That isn't a sentence in his tongue.")
 }
 
 test "unreadable English is explained" {
   var game = Game(1)
-  expect game.say("the cook eats the poet").contains("The verbs so far are love, hate.")
-  expect game.say("the queen hates the poet").contains("I can't place \"the queen\".")
+  expect say(edit game, "the cook eats the poet").contains("The verbs so far are love, hate.")
+  expect say(edit game, "the queen hates the poet").contains("I can't place \"the queen\".")
 }
 
 test "any line at any question gets an answer" (seed: Int, question: u8, line: Text) {
-  var game = Game { ..Game(seed, each(Mode.all)), finished: Int(question) % 12 }
-  expect not game.say(line).is_blank()
+  var game = after_skips(Int(question) % 12, seed, each(Mode.all))
+  expect not say(edit game, line).is_blank()
 }
 
 test "the notes list what has been heard, and can be searched in either language" {
   var game = Game(1)
-  expect game.say("notes").count(" The ") == 7
-  expect game.say("notes tubil").count(" The ") == 2
-  expect game.say("NOTES -or Tubil").count(" The ") == 2
-  expect game.say("notes the cook").count(" The ") == 1
-  expect game.say("notes zebra").contains("Nothing in your notes has that.")
+  expect say(edit game, "notes").count(" The ") == 7
+  expect say(edit game, "notes tubil").count(" The ") == 2
+  expect say(edit game, "NOTES -or Tubil").count(" The ") == 2
+  expect say(edit game, "notes the cook").count(" The ") == 1
+  expect say(edit game, "notes zebra").contains("Nothing in your notes has that.")
   expect game.finished == 0
 }
 
 test "searching the notes doesn't see through the interpreter" {
   var game = Game(1)
-  expect game.say("notes hates").count(" The ") == 1
+  expect say(edit game, "notes hates").count(" The ") == 1
 }
 
 test "hints go through every pair that the answer needs, at every question" (seed: Int) {
@@ -67,58 +66,58 @@ test "hints go through every pair that the answer needs, at every question" (see
   while not game.is_over() {
     needed = lessons_in(game.answer()).size
     var hints = List<Text>()
-    for _ in 0..=needed { hints.push(game.say("hint")) }
+    for _ in 0..=needed { hints.push(say(edit game, "hint")) }
     expect Set.of(hints).size == needed and hints[needed] == hints[0]
-    _ = game.say("skip")
+    _ = say(edit game, "skip")
   }
 }
 
 test "skip gives the answer, help changes nothing, and quit ends the game" {
   var game = Game(1)
-  expect game.say("skip").contains("The cook hates the poet.")
-  expect ["notes TEXT", "notes 2 5"].all(form => game.say("help").contains(form))
+  expect say(edit game, "skip").contains("The cook hates the poet.")
+  expect ["notes TEXT", "notes 2 5"].all(form => say(edit game, "help").contains(form))
   expect game.finished == 1 and not game.is_over()
-  expect game.say("quit").contains("--seed 1")
+  expect say(edit game, "quit").contains("--seed 1")
   expect game.is_over()
 }
 
 test "a perfect game scores every question" (seed: Int) {
   var game = Game(seed), last_page = ""
-  while not game.is_over() { last_page = game.say(game.right_line()) }
+  while not game.is_over() { last_page = say(edit game, game.right_line()) }
   expect last_page.contains("You got 12 of 12") and last_page.contains("Royal Interpreter")
 }
 
 test "a mistake, a hint or a skip costs that question's point, and nothing else does" {
   var game = Game(1)
   for line in ["loves", "hates", "hint", "poet loves cook", "skip", "notes", "help", "", "eh?"] {
-    _ = game.say(line)
+    _ = say(edit game, line)
   }
 
   var last_page = ""
-  while not game.is_over() { last_page = game.say(game.right_line()) }
+  while not game.is_over() { last_page = say(edit game, game.right_line()) }
   expect last_page.contains("You got 9 of 12")
 }
 
 test "a reply in English isn't counted as a mistake" {
-  var game = Game { ..Game(1), finished: 2 }
-  expect game.say("The cook loves the duke.").contains("Say it in his tongue.")
+  var game = after_skips(2)
+  expect say(edit game, "The cook loves the duke.").contains("Say it in his tongue.")
   expect game.finished == 2 and not game.has_slipped
 }
 
 // Here "no-tes" means "does not admire".
 test "a reply that begins with the word notes isn't taken for the command" {
-  var game = Game { ..Game(196538), finished: 5 }
-  expect game.say("notes").contains("Your notes.")
-  expect game.say("notes nesut").contains("Your notes.")
-  expect game.say("notes sirut nesev")
+  var game = after_skips(5, seed: 196538)
+  expect say(edit game, "notes").contains("Your notes.")
+  expect say(edit game, "notes nesut").contains("Your notes.")
+  expect say(edit game, "notes sirut nesev")
     .contains("You said: \"The judge does not admire the tailor.\"")
-  expect game.say("notes nesut sirev").contains("Well said.")
+  expect say(edit game, "notes nesut sirev").contains("Well said.")
 }
 
 test "a blank line repeats the question, and costs nothing" {
-  var game = Game { ..Game(1), finished: each(0..3) }
+  var game = after_skips(each(0..3))
   question = ["does \"situs tinomor tubil\"", "does \"tinomus sitor sulan\"", "The Queen whispers"]
-  expect game.say(each("", " \t")).contains(question[game.finished])
+  expect say(edit game, each("", " \t")).contains(question[game.finished])
   expect not game.has_slipped
 }
 
@@ -134,26 +133,26 @@ test "a wrong translation is marked against his sentence, and not the guess" {
 }
 
 test "a speech isn't counted as a mistake" {
-  var game = Game { ..Game(1), finished: 2 }
-  expect game.say("la ".repeat(12)).contains("That's a speech.")
+  var game = after_skips(2)
+  expect say(edit game, "la ".repeat(12)).contains("That's a speech.")
   expect game.finished == 2 and not game.has_slipped
 }
 
 test "the verbs so far include each day's" {
-  var game = Game { ..Game(1), finished: 3 }
-  expect game.say("eh").contains("The verbs so far are love, hate, admire, despise.")
+  var game = after_skips(3)
+  expect say(edit game, "eh").contains("The verbs so far are love, hate, admire, despise.")
 }
 
 test "a right answer may have a no-break space or a typesetter's hyphen" {
-  var game = Game { ..Game(1), finished: 1 }
-  expect game.say("the poet loves the\u{a0}cook").contains("Right.")
-  expect game.say(each("situs\u{a0}nodor sulan", "sit\u{2010}us nodor sulan"))
+  var game = after_skips(1)
+  expect say(edit game, "the poet loves the\u{a0}cook").contains("Right.")
+  expect say(edit game, each("situs\u{a0}nodor sulan", "sit\u{2010}us nodor sulan"))
     .contains("Well said.")
 }
 
 test "a question mark isn't counted as a wrong reply" {
-  var game = Game { ..Game(1), finished: 2 }
-  expect not game.say("?").contains("XX") and not game.has_slipped
+  var game = after_skips(2)
+  expect not say(edit game, "?").contains("XX") and not game.has_slipped
 }
 
 test "spaces and punctuation around a line never change what it does" (noise: Text) {
@@ -161,65 +160,56 @@ test "spaces and punctuation around a line never change what it does" (noise: Te
     noise.char_list().filter(char => char.is_space() or unicode.is_punctuation_or_symbol(char))
   padding = ignored.map(char => "{char}").join("")
   for finished in 0..3 {
-    start = Game { ..Game(1), finished }
+    start = after_skips(finished)
     for line in ["", "notes cook", "hint", "skip", "quit", start.wrong_line(), start.right_line()] {
       var plain = copy start, padded = copy start
-      expect padded.say("{padding}{line}{padding}") == plain.say(line)
+      expect say(edit padded, "{padding}{line}{padding}") == say(edit plain, line)
       expect padded == plain
     }
   }
 }
 
 test "a reply in English is free even if it couldn't be a translation" {
-  var game = Game { ..Game(1), finished: 2 }
-  expect game.say(each("loves", "The cook likes the duke.")).contains("Say it in his tongue.")
+  var game = after_skips(2)
+  expect say(edit game, each("loves", "The cook likes the duke.")).contains("Say it in his tongue.")
   expect not game.has_slipped
 }
 
 test "any English that names a noun or a verb is sent back for free" (seed: Int, said: Statement) {
-  var game = Game { ..Game(seed), finished: 2 }
+  var game = after_skips(2, seed)
   verb = english.verb_text(said.verb)
   (subject, object) = (english.phrase_text(said.subject), english.phrase_text(said.object))
   for line in [english.write(said), "not {verb}", "I {verb} {object}", "{subject} is fond of him"] {
-    expect game.say(line).contains("Say it in his tongue.") and not game.has_slipped
+    expect say(edit game, line).contains("Say it in his tongue.") and not game.has_slipped
   }
 }
 
 test "but a reply with just one word left in English is marked" (seed: Int) {
-  var game = Game { ..Game(seed), finished: 2 }
+  var game = after_skips(2, seed)
   var words = tongue.typed_words(game.right_line())
   words[each(0..3)] = "cook"
-  expect game.say(words.join(" ")).contains("That isn't a sentence") and game.has_slipped
+  expect say(edit game, words.join(" ")).contains("That isn't a sentence") and game.has_slipped
 }
 
 const no_root_page =
-  " None of that is a noun or a verb of his. Type your reply, or notes, hint, skip, help or quit."
-
-// Returns the last page.
-fn Game.skip(edit self, questions: Int) -> Text {
-  var page = ""
-  for _ in 0..questions { page = @say("skip") }
-  page
-}
+  "None of that is a noun or a verb of his. Type your reply, or notes, hint, skip, help or quit."
 
 test "a mistyped command isn't counted as a wrong reply" {
-  var game = Game(1)
-  _ = game.skip(2)
+  var game = after_skips(2)
   for line in ["hnt", "exit", "hint please", "I don't know", "us or"] {
-    expect game.say(line) == no_root_page
+    expect say(edit game, line) == no_root_page
   }
 
-  expect game.say("the cook loves the duke") == " He has no English. Say it in his tongue."
-  expect game.say("situs nodor sulan").starts_with(" Well said.")
-  expect game.skip(9).contains("You got 1 of 12")
+  expect say(edit game, "the cook loves the duke") == "He has no English. Say it in his tongue."
+  expect say(edit game, "situs nodor sulan").starts_with("Well said.")
+  expect skip(edit game, 9).contains("You got 1 of 12")
 }
 
 test "but a misspelled word that contains a root is" {
-  var game = Game(1)
-  _ = game.skip(2)
-  expect game.say("sitxs").contains("XX  xs   doesn't mark the subject")
-  expect game.say("situs nodor sulan").starts_with(" Well said.")
-  expect game.skip(9).contains("You got 0 of 12")
+  var game = after_skips(2)
+  expect say(edit game, "sitxs").contains("XX  xs   doesn't mark the subject")
+  expect say(edit game, "situs nodor sulan").starts_with("Well said.")
+  expect skip(edit game, 9).contains("You got 0 of 12")
 }
 
 // A word of a stray line. A stump is a part without its last letter.
@@ -249,7 +239,7 @@ test "a line with no root in it is never marked as a reply" (
   day: u8,
   scraps: List<Scrap>,
 ) {
-  start = Game { ..Game(seed), finished: Int(day) % 4 * 3 + 2 }
+  start = after_skips(Int(day) % 4 * 3 + 2, seed)
   rootless = scraps.filter(scrap => {
     word = tongue.without_hyphens(start.line_of([scrap])).lower_ascii()
     not start.roots().any(root => word.contains(root))
@@ -258,39 +248,39 @@ test "a line with no root in it is never marked as a reply" (
   var game = copy start
   expect [
     no_root_page,
-    " He has no English. Say it in his tongue.",
-    " That's a speech. One short sentence will do.",
-  ].has(game.say("hnt {start.line_of(rootless)}"))
+    "He has no English. Say it in his tongue.",
+    "That's a speech. One short sentence will do.",
+  ].has(say(edit game, "hnt {start.line_of(rootless)}"))
   expect game == start
 }
 
 test "any root gets a line marked, whether or not it has been heard, and however it's typed" (
   seed: Int,
 ) {
-  start = Game { ..Game(seed), finished: 2 }
+  start = after_skips(2, seed)
 
   // A root could be spelled "dukes", and that alone is a reply in English.
   for root in start.roots().filter(root => not english.is_noun_or_verb(root)) {
     for line in [root, "eh x{root}x", "{root[..1]}-{root[1..].upper_ascii()}"] {
       var game = copy start
-      expect game.say(line).contains("XX") and game.has_slipped
+      expect say(edit game, line).contains("XX") and game.has_slipped
     }
   }
 }
 
 test "a comma needs no space after it" {
   var game = Game(1)
-  expect game.say("the cook,hates,the poet").starts_with(" Right.")
-  _ = game.skip(1)
-  expect game.say("situs,nodor,sulan").starts_with(" Well said.")
-  expect game.skip(9).contains("You got 2 of 12")
+  expect say(edit game, "the cook,hates,the poet").starts_with("Right.")
+  _ = skip(edit game, 1)
+  expect say(edit game, "situs,nodor,sulan").starts_with("Well said.")
+  expect skip(edit game, 9).contains("You got 2 of 12")
 }
 
 test "a comma inside a word splits it, as a space would" {
-  var game = Game { ..Game(1), finished: 2 }
-  marked = game.say("sit,us nodor sulan")
+  var game = after_skips(2)
+  marked = say(edit game, "sit,us nodor sulan")
   expect marked.contains("XX") and game.has_slipped
-  expect marked == game.say("sit us nodor sulan")
+  expect marked == say(edit game, "sit us nodor sulan")
 }
 
 // Puts a comma in place of each space, unless that space's item in `is_kept` is true.
@@ -313,7 +303,7 @@ test "a comma in place of a space never changes what a line does" (
   scraps: List<Scrap>,
   is_kept: List<Bool>,
 ) {
-  start = Game { ..Game(seed), finished: Int(question) % 12 }
+  start = after_skips(Int(question) % 12, seed)
   stray = start.line_of(scraps)
   lines: List<Text> = [
     start.right_line(),
@@ -332,15 +322,14 @@ test "a comma in place of a space never changes what a line does" (
 
   for line in lines {
     var spaced = copy start, punctuated = copy start
-    expect punctuated.say(with_commas(line, is_kept)) == spaced.say(line)
+    expect say(edit punctuated, with_commas(line, is_kept)) == say(edit spaced, line)
     expect punctuated == spaced
   }
 }
 
 // The answer here is "My cooks dread your duke", and no example is translated with "dread".
 test "the notes have a verb that no example translates" {
-  var game = Game(0)
-  _ = game.skip(10)
+  var game = after_skips(10, seed: 0)
   verbs: List<Text> = [
     "",
     "Kind and rude verbs so far: love/hate, admire/despise, welcome/dread,",
@@ -363,13 +352,13 @@ test "a search lists the verbs after its examples, if it's part of one of them" 
     "Kind and rude verbs so far: love/hate.",
   ]
 
-  cook = game.say("notes cook")
+  cook = say(edit game, "notes cook")
   expect cook.contains("   2  ") and not cook.contains("verbs so far")
-  expect game.say("notes dread") == " Nothing in your notes has that. {game.say("")}"
+  expect say(edit game, "notes dread") == "Nothing in your notes has that.  {say(edit game, "")}"
 }
 
 test "a search lists the verbs so far exactly when one of them contains it" {
-  var game = Game { ..Game(0), finished: each(0..12) }
+  var game = after_skips(each(0..12), seed: 0)
   pairs: List<Text> = ["love/hate", "admire/despise", "welcome/dread", "trust/suspect"]
   so_far = pairs[..=game.finished / 3]
   verbs = so_far.flat_map(pair => pair.split('/').list())
@@ -380,7 +369,7 @@ test "a search lists the verbs so far exactly when one of them contains it" {
     }
   }
 
-  question = game.say("")
+  question = game.respond("").lines.join(" ")
   for search in searches {
     lines = game.respond("notes {search}").lines
     rows = lines.filter(line => line.starts_with("  "))
@@ -408,17 +397,19 @@ test "a search lists the verbs so far exactly when one of them contains it" {
 
 test "on day 1, the notes say that no verb is negated, but a search doesn't" {
   var game = Game(1)
-  expect game.say("notes").ends_with("love/hate.  No verb is negated yet. {game.say("")}")
-  expect not game.say(each("notes hate", "notes negated")).contains("negated")
+  expect say(edit game, "notes")
+    .ends_with("love/hate.  No verb is negated yet.  {say(edit game, "")}")
+  expect not say(edit game, each("notes hate", "notes negated")).contains("negated")
 }
 
 test "later, they name day 2's first example" (seed: Int) {
   var game = Game(seed)
-  listed = game.skip(3).cut_text("as the interpreter tells it:").1 else panic("day 2 has begun")
+  listed =
+    skip(edit game, 3).cut_text("as the interpreter tells it:").1 else panic("day 2 has begun")
   first = listed.trim().cut(' ').0
   while not game.is_over() {
-    expect game.say("notes").contains(" From example {first} on, a verb may be negated. ")
-    _ = game.skip(1)
+    expect say(edit game, "notes").contains(" From example {first} on, a verb may be negated. ")
+    _ = skip(edit game, 1)
   }
 }
 
@@ -433,28 +424,28 @@ test "the seeds that had an ugly or an English word play to their end without it
       expect word[..] is not "dukes" | "loves"
     }
 
-    _ = game.skip(1)
+    _ = skip(edit game, 1)
   }
 }
 
 test "an emoji or an invisible character doesn't spoil a right answer" {
   var game = Game(1)
-  expect game.say("ask situs lumor sulan \u{2714}\u{fe0f}")
-    .starts_with(` Interpreter: "The cook loves the carpet."`)
-  expect game.say("hates \u{2764}\u{fe0f}").starts_with(" Right.")
-  _ = game.skip(1)
+  expect say(edit game, "ask situs lumor sulan \u{2714}\u{fe0f}")
+    .starts_with(`Interpreter: "The cook loves the carpet."`)
+  expect say(edit game, "hates \u{2764}\u{fe0f}").starts_with("Right.")
+  _ = skip(edit game, 1)
   line = each(
     "situs nodor sulan \u{2764}\u{fe0f}",
     "situs nodor sulan \u{1f937}\u{200d}\u{2642}\u{fe0f}",
     "situs nodor sulan\u{200b}",
     "situs no\u{ad}dor sulan",
   )
-  expect game.say(line).starts_with(" Well said.")
-  expect game.skip(9).contains("You got 2 of 12")
+  expect say(edit game, line).starts_with("Well said.")
+  expect skip(edit game, 9).contains("You got 2 of 12")
 }
 
 test "nor does either change what any other line does" (seed: Int, question: u8, place: u8) {
-  start = Game { ..Game(seed, each(Mode.all)), finished: Int(question) % 12 }
+  start = after_skips(Int(question) % 12, seed, each(Mode.all))
   ask = "ask {start.puzzle.tongue.speak(start.answer())}"
   for line in [
     "",
@@ -469,7 +460,7 @@ test "nor does either change what any other line does" (seed: Int, question: u8,
     at = Int(place) % (line.size + 1)
     typed = "\u{2139}\u{fe0f}{line[..at]}\u{2060}{line[at..]}7\u{fe0f}\u{20e3}"
     var plain = copy start, decorated = copy start
-    expect decorated.say(typed) == plain.say(line)
+    expect say(edit decorated, typed) == say(edit plain, line)
     expect decorated == plain
   }
 }

@@ -1,22 +1,9 @@
-// Checks the hard game's pages. With seed 1, "sulan" is "love", "tubil" is "hate", "duris" is
-// "admire", "dasur" is "despise", and "on" negates.
+// Checks the hard game's pages.
 import ./game { Game }
+import ./helpers { after_skips, blocks_of, say, skip, text_of }
 import ./page { Page }
 import ./player { read_example, read_tallies }
 import ./puzzle
-
-// Returns each paragraph, with any rows below it, as one line with single spaces.
-fn blocks_of(page: Page) -> List<Text> {
-  page.lines[1..].join("\n").split_text("\n\n").map(block => block.words().list().join(" "))
-}
-
-fn Game.say(edit self, line: Str) -> List<Text> { blocks_of(@respond(line)) }
-
-fn after_skips(questions: Int, seed: Int = 1) -> Game {
-  var game = Game(seed, :hard)
-  for _ in 0..questions { _ = game.respond("skip") }
-  game
-}
 
 fn sentences_on(page: Page) -> List<Text> {
   page.lines.filter_map(line => read_example(line)).map(((_, clue)) => clue.sentence)
@@ -26,7 +13,7 @@ fn sentences_on(page: Page) -> List<Text> {
 fn daily_tallies(seed: Int) -> List<Text> {
   var game = Game(seed, :hard)
   var blocks = blocks_of(game.opening())
-  while not game.is_over() { blocks.append(game.say("skip")) }
+  while not game.is_over() { blocks.append(blocks_of(game.respond("skip"))) }
   blocks.filter(block => is_tally(block))
 }
 
@@ -52,15 +39,16 @@ test "day 1 has seven flattered examples, and then a tally" {
   [count] = read_tallies(tally) else panic("the tally follows the examples")
   expect count.unkind == count.positions.count(at => sentences[at].ends_with("tubil"))
   expect remark.contains(`"situs tinomor tubil"`)
-  expect game.say("quit") == ["You slip away. To meet this ambassador again, use --seed 1 --hard."]
+  expect blocks_of(game.respond("quit"))
+    == ["You slip away. To meet this ambassador again, use --seed 1 --hard."]
 }
 
 test "day 2's tally has an old verb and a negation" {
-  var game = after_skips(2)
+  var game = after_skips(2, mode: :hard)
   day = game.respond("skip")
   sentences = sentences_on(Game(1, :hard).opening()) + sentences_on(day)
   expect sentences.size == 13
-  [count] = read_tallies(day.lines.join(" ")) else panic("a day has one tally")
+  [count] = read_tallies(text_of(day)) else panic("a day has one tally")
   named = count.positions.map(at => sentences[at])
   expect named.any(sentence => sentence.contains("sulan") or sentence.contains("tubil"))
   expect named.any(sentence => sentence.ends_with(" on"))
@@ -71,7 +59,7 @@ test "day 2's tally has an old verb and a negation" {
 test "the opening and help explain the tally, in the hard game alone" {
   is_hard = each(false, true)
   var game = Game(1, if is_hard { :hard } else { :ordinary })
-  for blocks in [blocks_of(game.opening()), game.say("help")] {
+  for blocks in [blocks_of(game.opening()), blocks_of(game.respond("help"))] {
     expect blocks.any(block => block.contains("tally")) == is_hard
     expect blocks.any(block => block.contains("A sentence is unkind if")) == is_hard
   }
@@ -103,38 +91,40 @@ test "the confession has her former remarks, and the score says that the game wa
 }
 
 test "the Queen asks for one of today's verbs" {
-  var game = after_skips(5)
-  expect game.say("")[0]
+  var game = after_skips(5, mode: :hard)
+  expect blocks_of(game.respond(""))[0]
     .ends_with("Take any kind verb, and negate it. It must be one of today's verbs.")
-  [marks, pair, tally, _] = game.say("tinomus bomunor sulan on") else panic("it's one mistake")
+  [marks, pair, tally, _] =
+    blocks_of(game.respond("tinomus bomunor sulan on")) else panic("it's one mistake")
   expect marks.count("XX") == 1 and marks.contains(`XX sulan doesn't mean "admire"`)
   expect is_esteem_pair(pair) and tally == daily_tallies(1)[1]
-  expect game.say("tinomus bomunor duris on")[0].starts_with("Well said.")
-  for _ in 0..5 { _ = game.say("skip") }
-  expect game.say("skip").any(block => block.starts_with("In the hard game, you got 0 of 12"))
+  expect say(edit game, "tinomus bomunor duris on").starts_with("Well said.")
+  _ = skip(edit game, 5)
+  expect blocks_of(game.respond("skip"))
+    .any(block => block.starts_with("In the hard game, you got 0 of 12"))
 }
 
 test "but not in the ordinary game" {
-  var game = Game(1)
-  for _ in 0..5 { _ = game.say("skip") }
-  expect game.say("")[0].ends_with("Take any kind verb, and negate it.")
-  expect game.say("tinomus bomunor sulan on")[0].starts_with("Well said.")
+  var game = after_skips(5)
+  expect blocks_of(game.respond(""))[0].ends_with("Take any kind verb, and negate it.")
+  expect say(edit game, "tinomus bomunor sulan on").starts_with("Well said.")
 }
 
 test "a misread root gets its pair and a tally, but a misread negation just its pair" {
-  var game = after_skips(3)
-  [root_marks, roots, tally, _] = game.say("does not admire") else panic("a tally follows the pair")
+  var game = after_skips(3, mode: :hard)
+  [root_marks, roots, tally, _] =
+    blocks_of(game.respond("does not admire")) else panic("a tally follows the pair")
   expect root_marks.count("XX") == 1 and root_marks.contains("XX dasur ")
   expect is_esteem_pair(roots) and tally == daily_tallies(1)[1]
 
-  [marks, pair, _] = game.say("despises") else panic("no tally follows the pair")
+  [marks, pair, _] = blocks_of(game.respond("despises")) else panic("no tally follows the pair")
   expect marks.count("XX") == 1 and marks.contains("XX on ")
   expect is_pair(pair, "nodus bomunor sulan", "nodus bomunor sulan on", "The duke loves the judge.")
 }
 
 test "a hint about an old verb has that verb's tally, and not today's" {
-  var game = after_skips(4)
-  [pair, tally, question] = game.say("hint") else panic("one tally follows the pair")
+  var game = after_skips(4, mode: :hard)
+  [pair, tally, question] = blocks_of(game.respond("hint")) else panic("one tally follows the pair")
   expect pair.contains("sulan") and pair.contains("tubil") and tally == daily_tallies(1)[0]
   expect question.contains("situs naror sulan on")
 }
@@ -146,7 +136,7 @@ test "a tally follows each pair for a verb's root, and nothing else" (seed: Int)
     stray = sentences_on(game.respond("notes"))[0]
     for line in ["hint", "hint", "hint", "hint", "my pies don't suspect the wig", stray[..]] {
       var due: Text? = none
-      for block in game.say(line) {
+      for block in blocks_of(game.respond(line)) {
         expect if due is some(tally) { block == tally } else { not is_tally(block) }
         if is_tally(block) { seen.add(block) }
         day = ["love", "admire", "welcome", "trust"].find_where(
@@ -156,29 +146,29 @@ test "a tally follows each pair for a verb's root, and nothing else" (seed: Int)
       }
     }
 
-    _ = game.say("skip")
+    _ = skip(edit game, 1)
   }
 
   expect seen == Set.of(tallies)
 }
 
 test "the notes have every tally so far, between the examples and the verbs" {
-  var game = after_skips(3)
-  (tallies, question) = (daily_tallies(1), game.say("")[0])
+  var game = after_skips(3, mode: :hard)
+  (tallies, question) = (daily_tallies(1), blocks_of(game.respond(""))[0])
   verbs: Text = "Kind and rude verbs so far: love/hate, admire/despise."
-  notes = game.say("notes")
+  notes = blocks_of(game.respond("notes"))
   expect notes[0].starts_with("Your notes. No opinion here can be taken as it stands. 1 ")
   expect sentences_on(game.respond("notes")).size == 13
   expect notes[1..]
     == [tallies[0], tallies[1], verbs, "From example 8 on, a verb may be negated.", question]
   expect sentences_on(game.respond("notes dasur")).size == 1
-  expect game.say("notes hate") == [verbs, question]
-  expect game.say("notes fingers") == ["Nothing in your notes has that.", question]
+  expect blocks_of(game.respond("notes hate")) == [verbs, question]
+  expect blocks_of(game.respond("notes fingers")) == ["Nothing in your notes has that.", question]
 }
 
 test "a search has just the tallies that name an example which it lists" {
   (seed, day) = (each(0..5), each(0..4))
-  var game = after_skips(3 * day, seed)
+  var game = after_skips(3 * day, seed, :hard)
   so_far = daily_tallies(seed).first_items(day + 1)
   words = sentences_on(game.respond("notes")).join(" ") + " loves the daughter unkind 1"
   for word in Set.of(words.words().map(word => "{word}")) {
@@ -194,7 +184,7 @@ fn Game.search(edit self, line: Str) -> (List<Int>, List<Text>) {
   page = @respond(line)
   numbers = page.lines.filter_map(row => read_example(row)).map(((number, _)) => number)
   blocks = blocks_of(page)
-  expect blocks.last() == @say("").last()
+  expect blocks.last() == blocks_of(@respond("")).last()
   (numbers, blocks[..blocks.size - 1].filter(block => not block.starts_with("Your notes.")))
 }
 
@@ -210,7 +200,7 @@ test "the examples of a tally can be looked up by number" {
 }
 
 test "a number doesn't find the examples whose numbers contain it" {
-  var game = after_skips(3)
+  var game = after_skips(3, mode: :hard)
   expect game.search("notes 1") == ([1], [])
   expect game.search("notes 2 11") == ([2, 11], daily_tallies(1).first_items(2))
 }
@@ -224,8 +214,7 @@ test "numbers find just the examples so far that have them, in either game" (
   first: Number,
   rest: List<(Separator, Number)>,
 ) {
-  var game = Game(seed, each(puzzle.Mode.all)), line = "notes {first}"
-  for _ in 0..question % 12 { _ = game.respond("skip") }
+  var game = after_skips(Int(question) % 12, seed, each(puzzle.Mode.all)), line = "notes {first}"
   for (separator, number) in rest { line += "{[" ", ",", " and "][Int(separator)]}{number}" }
   asked = [first] + rest.map(((_, number)) => number)
 
@@ -240,7 +229,7 @@ test "numbers find just the examples so far that have them, in either game" (
 }
 
 test "a number with anything else is searched for as text, and so is a lone and" {
-  var game = after_skips(9)
+  var game = after_skips(9, mode: :hard)
   line = each("notes 2 cook", "notes 1-2", "notes 1.2", "notes 2nd", "notes and")
   expect game.search(line) == ([], ["Nothing in your notes has that."])
 }

@@ -1,19 +1,7 @@
-// Checks the pages that mark a wrong reply. With seed 1, "sulan" is "love", "tubil" is "hate",
-// "duris" is "admire", "dasur" is "despise", and "on" negates.
-import ./game { Game }
+// Checks the pages that mark a wrong reply.
+import ./helpers { after_skips, rows_of, say, skip }
 import ./meaning { Statement, Topic }
 import ./puzzle { Mode, Stage }
-
-fn after_skips(questions: Int, seed: Int = 1, mode: Mode = :ordinary) -> Game {
-  var game = Game(seed, mode)
-  for _ in 0..questions { _ = game.respond("skip") }
-  game
-}
-
-// Returns the page's lines, with single spaces.
-fn Game.say(edit self, line: Str) -> List<Text> {
-  @respond(line).lines.map(row => row.words().list().join(" "))
-}
 
 fn spaces_on(page: [Text]) -> List<Text> { page.filter(line => line.contains("space")) }
 
@@ -42,36 +30,29 @@ const love_pair: List<Text> = [
 test "a slip in an earlier day's verb is marked against that verb" {
   var game = after_skips(5)
   typo = each("sulen", "suln", "sualn")
-  page = game.say("tinomus bomunor {typo} on")
+  page = rows_of(game.respond("tinomus bomunor {typo} on"))
   expect mistakes_on(page) == ["XX {typo} doesn't mean \"love\" (compare 1 and 7)"]
   expect pairs_on(page) == love_pair
 }
 
 test "a slip in its negation leaves its root unblamed" {
   var game = after_skips(5, seed: 3)
-  page = game.say("nuusulad bukus duleb")
+  page = rows_of(game.respond("nuusulad bukus duleb"))
   expect mistakes_on(page) == ["XX u doesn't belong here (compare 9 and 14)"]
   expect page.has(`ok sulad means "love"`)
 }
 
 test "a slip in the day's verb is marked against that, and so is any in the hard game" {
   var ordinary = after_skips(5), hard = after_skips(5, mode: :hard)
-  expect mistakes_on(ordinary.say("tinomus bomunor dures on"))
+  expect mistakes_on(rows_of(ordinary.respond("tinomus bomunor dures on")))
     == [`XX dures doesn't mean "admire" (compare 10 and 12)`]
-  expect mistakes_on(hard.say("tinomus bomunor sulen on"))
+  expect mistakes_on(rows_of(hard.respond("tinomus bomunor sulen on")))
     == [`XX sulen doesn't mean "admire" (compare 8 and 11)`]
-}
-
-// Returns the last page.
-fn Game.skip_to_end(edit self) -> Text {
-  var last = ""
-  while not @is_over() { last = @say("skip").join(" ") }
-  last
 }
 
 test "a wrong space costs the point, but no part is blamed for it" {
   var game = after_skips(2)
-  page = game.say(each("situs nodorsulan", "situsnodorsulan", "sit us nod or sulan"))
+  page = rows_of(game.respond(each("situs nodorsulan", "situsnodorsulan", "sit us nod or sulan")))
   expect page[1..7] == [
     "The ambassador looks blank. That isn't a sentence in his tongue.",
     `ok sit means "cook"`,
@@ -82,13 +63,13 @@ test "a wrong space costs the point, but no part is blamed for it" {
   ]
 
   expect spaces_on(page) != [] and mistakes_on(page) == [] and pairs_on(page) == []
-  expect game.say("situs nodor sulan")[1] == "Well said."
-  expect game.skip_to_end().contains("You got 0 of 12")
+  expect game.respond("situs nodor sulan").lines[1] == "Well said."
+  expect skip(edit game, 9).contains("You got 0 of 12")
 }
 
 test "each wrong space is pointed out" {
   var game = after_skips(2)
-  expect spaces_on(game.say("sit usnodor su lan")) == [
+  expect spaces_on(rows_of(game.respond("sit usnodor su lan"))) == [
     `XX ... a space doesn't belong between "sit" and "us"`,
     `XX ... a space is missing between "us" and "nodor"`,
     `XX ... a space doesn't belong between "su" and "lan"`,
@@ -97,7 +78,7 @@ test "each wrong space is pointed out" {
 
 test "a wrong part is marked beside a wrong space" {
   var game = after_skips(2)
-  page = game.say("situs nodortubil")
+  page = rows_of(game.respond("situs nodortubil"))
   expect spaces_on(page) == [`XX ... a space is missing between "nodor" and "tubil"`]
   expect mistakes_on(page) == [`XX tubil doesn't mean "love" (compare 1 and 7)`]
   expect pairs_on(page) == love_pair
@@ -113,14 +94,14 @@ test "a negation that's wrongly joined to its verb, or parted from it, is out of
     (3, "nu sulad bukus duleb", "XX nu marks negation, but isn't in its place (compare 9 and 14)"),
   )
   var game = after_skips(5, seed)
-  page = game.say(line)
+  page = rows_of(game.respond(line))
   expect mistakes_on(page) == [mistake] and pairs_on(page).size == 2 and spaces_on(page) == []
 }
 
 test "spaces that leave no root whole still cost nothing" {
   var game = after_skips(2)
   before = copy game
-  expect game.say("si tus no dor su lan")[1].starts_with("None of that is a noun or a verb")
+  expect say(edit game, "si tus no dor su lan").starts_with("None of that is a noun or a verb")
   expect game == before
 }
 
@@ -180,7 +161,7 @@ test "however a sentence is spaced, each wrong space is named, and its parts are
   line = spaced_at(letters, typed)
   if typed == mended or not made.tongue.has_root_in(line) { return }
   var game = after_skips(3 * Int(stage) + 2, seed, mode)
-  page = game.say(line)
+  page = rows_of(game.respond(line))
   expect page[1] == "The ambassador looks blank. That isn't a sentence in his tongue."
 
   cuts = [0] + typed.union(mended).keys().sorted() + [letters.size]
@@ -195,7 +176,7 @@ test "however a sentence is spaced, each wrong space is named, and its parts are
   expect spaces_on(page) == spaces
 
   // The question is still open, so the mended line is an answer to it.
-  mended_page = game.say(spaced_at(letters, mended))
+  mended_page = rows_of(game.respond(spaced_at(letters, mended)))
   if mended_page[1] == "Well said." {
     expect marks_on(page).size == parts and mistakes_on(page) == [] and pairs_on(page) == []
   } else {
