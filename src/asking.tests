@@ -16,7 +16,7 @@ fn Game.expect_answer(edit self, line: Str, paragraph: Str) {
   expect lines[0] == "" and lines[1] == paragraph and lines[2..] == @respond("").lines
 }
 
-test "a sentence is translated, and doesn't join the notes" {
+test "an asked sentence is translated, and doesn't join the notes" {
   var game = Game(1)
   for line in [
     "ask situs lumor sulan",
@@ -30,12 +30,12 @@ test "a sentence is translated, and doesn't join the notes" {
   expect say(edit game, "notes").count(" The ") == 7
 }
 
-test "it may use parts that haven't been heard" {
+test "an ask may use parts that haven't been heard" {
   var game = Game(1)
   game.expect_answer("ask bomunidusab mitanutor bud", `Interpreter: "My judges trust your pie."`)
 }
 
-test "anything but a sentence gets no translation, marks or pair" {
+test "an ask that isn't a sentence gets no translation, marks or pair" {
   var game = Game(1)
   for line in [
     "ask",
@@ -50,7 +50,7 @@ test "anything but a sentence gets no translation, marks or pair" {
   game.expect_answer("ask {"situs ".repeat(30)}", nonsense)
 }
 
-test "he can't help with an aside, or with the last reply" {
+test "the interpreter can't help with an aside, or with the last reply" {
   var game = after_skips(1)
   for line in ["ask tinomus sitor sulan", "ask qqq", "ask"] { game.expect_answer(line, refusal) }
   expect say(edit game, "") == `In English, what does "tinomus sitor sulan" really mean?`
@@ -59,7 +59,7 @@ test "he can't help with an aside, or with the last reply" {
   expect say(edit game, "").starts_with(`The Queen whispers, "Enough tact."`)
 }
 
-test "a reply can be tried out for free" {
+test "a reply can be tried out with ask, for free" {
   var game = Game(1)
   for line in ["hates", "the poet loves the cook"] { _ = say(edit game, line) }
   game.expect_answer("ask situs nod sulan", nonsense)
@@ -69,7 +69,7 @@ test "a reply can be tried out for free" {
   expect skip(edit game, 9).contains("You got 3 of 12")
 }
 
-test "in the hard game no tally follows, and the day's two roots sound alike" {
+test "in the hard game, an ask gets no tally, and the same translation for the day's two roots" {
   var game = after_skips(3, mode: :hard)
   for line in ["ask nodus naror duris", "ask nodus naror dasur"] {
     game.expect_answer(line, `Interpreter: "The duke admires the wig."`)
@@ -85,7 +85,7 @@ test "asking about the question's own sentence doesn't give its answer away" {
   }
 }
 
-test "he makes plain praise of any sentence, at all but five questions" (
+test "the interpreter makes plain praise of any asked sentence, at all but five questions" (
   seed: Int,
   said: Statement,
 ) {
@@ -112,7 +112,7 @@ test "no sentence begins with a vowel, so no reply is taken for an ask" (
   expect puzzle.generate(seed).tongue.speak(said)[0] is not 'a' | 'e' | 'i' | 'o' | 'u'
 }
 
-test "the opening and help tell of the command" {
+test "the opening and help tell of ask" {
   var game = Game(1, each(Mode.all))
   expect text_of(game.opening()).contains("type ask and then the sentence")
   expect say(edit game, "help").contains(" ask TEXT ")

@@ -6,7 +6,7 @@ const cook_loves_pie = Statement {
   object: Phrase { noun: :pie },
 }
 
-test "writes plain English" {
+test "a statement is written in plain English" {
   expect write(cook_loves_pie) == "The cook loves the pie."
   expect write(Statement { ..cook_loves_pie, is_negated: true })
     == "The cook does not love the pie."
@@ -21,11 +21,11 @@ test "writes plain English" {
   expect write(statement.flattered()) == "My dukes trust your geese."
 }
 
-test "reads back what it writes" (statement: Statement) {
+test "any statement that's written in English is read back" (statement: Statement) {
   expect read(write(statement)) == statement
 }
 
-test "forgives casual English" {
+test "casual English is understood" {
   expect read(each("cook love pie", "  \"A COOK does love the pie!\" ", "‘cook loves pie’;"))
     == cook_loves_pie
   expect read(each("cook not love pie", "the cook doesn't love the pie", "cook don’t loves pie"))
@@ -38,7 +38,7 @@ test "an opinion alone is enough only where the rest is given" {
   expect read("duke hates", cook_loves_pie) fails :not_a_phrase("")
 }
 
-test "says what it can't read" {
+test "unreadable English fails with what couldn't be read" {
   expect read(each("", "the cook eats the pie")) fails :no_verb
   expect read("the queen hates the pie") fails :not_a_phrase("the queen")
   expect read("cook hates pie not") fails :not_a_phrase("pie not")

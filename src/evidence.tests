@@ -40,7 +40,7 @@ test "the interpreter alone can't teach an opinion" {
   expect not isolates(:negation, praise, ambassador("cook does not love pie"))
 }
 
-test "but he can where there are tallies" {
+test "in the hard game, two of the ambassador's remarks can isolate an opinion" {
   [praise, insult, snub] = ["loves", "hates", "does not love"].map(opinion => Example {
     ..ambassador("cook {opinion} pie"),
     is_settled_by_tallies: true,

@@ -138,7 +138,7 @@ test "a speech isn't counted as a mistake" {
   expect game.finished == 2 and not game.has_slipped
 }
 
-test "the verbs so far include each day's" {
+test "a translation with no opinion is told the verbs of every day so far" {
   var game = after_skips(3)
   expect say(edit game, "eh").contains("The verbs so far are love, hate, admire, despise.")
 }
@@ -184,7 +184,7 @@ test "any English that names a noun or a verb is sent back for free" (seed: Int,
   }
 }
 
-test "but a reply with just one word left in English is marked" (seed: Int) {
+test "a reply with just one word left in English is marked" (seed: Int) {
   var game = after_skips(2, seed)
   var words = tongue.typed_words(game.right_line())
   words[each(0..3)] = "cook"
@@ -205,7 +205,7 @@ test "a mistyped command isn't counted as a wrong reply" {
   expect skip(edit game, 9).contains("You got 1 of 12")
 }
 
-test "but a misspelled word that contains a root is" {
+test "a misspelled word that contains a root is counted as a wrong reply" {
   var game = after_skips(2)
   expect say(edit game, "sitxs").contains("XX  xs   doesn't mark the subject")
   expect say(edit game, "situs nodor sulan").starts_with("Well said.")
@@ -402,7 +402,7 @@ test "on day 1, the notes say that no verb is negated, but a search doesn't" {
   expect not say(edit game, each("notes hate", "notes negated")).contains("negated")
 }
 
-test "later, they name day 2's first example" (seed: Int) {
+test "from day 2, the notes say that negation begins at that day's first example" (seed: Int) {
   var game = Game(seed)
   listed =
     skip(edit game, 3).cut_text("as the interpreter tells it:").1 else panic("day 2 has begun")
@@ -413,7 +413,7 @@ test "later, they name day 2's first example" (seed: Int) {
   }
 }
 
-test "the seeds that had an ugly or an English word play to their end without it" {
+test "seeds whose first tongue has an unwanted word play to their end without one" {
   var game = Game(each(427, 1155, 1310, 1467, 4546, 14902, 192409), each(Mode.all))
   while not game.is_over() {
     said = game.audience().examples.map(example => example.statement) + [game.answer()]
@@ -444,7 +444,11 @@ test "an emoji or an invisible character doesn't spoil a right answer" {
   expect skip(edit game, 9).contains("You got 2 of 12")
 }
 
-test "nor does either change what any other line does" (seed: Int, question: u8, place: u8) {
+test "emoji around a line and invisible characters in it never change what it does" (
+  seed: Int,
+  question: u8,
+  place: u8,
+) {
   start = after_skips(Int(question) % 12, seed, each(Mode.all))
   ask = "ask {start.puzzle.tongue.speak(start.answer())}"
   for line in [

@@ -28,7 +28,7 @@ fn is_esteem_pair(block: Str) -> Bool {
   is_pair(block, "bomunus tinomor duris", "bomunus tinomor dasur", "The judge admires the poet.")
 }
 
-test "day 1 has seven flattered examples, and then a tally" {
+test "the hard game's day 1 has seven flattered examples, and then a tally" {
   var game = Game(1, :hard)
   opening = game.opening()
   [title, .., listed, tally, remark, _] = blocks_of(opening) else panic("a day is longer than that")
@@ -65,7 +65,7 @@ test "the opening and help explain the tally, in the hard game alone" {
   }
 }
 
-test "the confession has her former remarks, and the score says that the game was hard" {
+test "the hard game's confession has the child's former remarks, and its score names the game" {
   var game = Game(1, :hard), lines = List<Text>()
   answers = [
     "hates",
@@ -90,7 +90,7 @@ test "the confession has her former remarks, and the score says that the game wa
   )
 }
 
-test "the Queen asks for one of today's verbs" {
+test "in the hard game, the Queen asks for one of today's verbs" {
   var game = after_skips(5, mode: :hard)
   expect blocks_of(game.respond(""))[0]
     .ends_with("Take any kind verb, and negate it. It must be one of today's verbs.")
@@ -104,7 +104,7 @@ test "the Queen asks for one of today's verbs" {
     .any(block => block.starts_with("In the hard game, you got 0 of 12"))
 }
 
-test "but not in the ordinary game" {
+test "in the ordinary game, the Queen allows an earlier day's verb" {
   var game = after_skips(5)
   expect blocks_of(game.respond(""))[0].ends_with("Take any kind verb, and negate it.")
   expect say(edit game, "tinomus bomunor sulan on").starts_with("Well said.")

@@ -22,7 +22,7 @@ test "a random game names its seed, which plays it again" with scenarios {
   })
 }
 
-test "so does a random hard game" with scenarios {
+test "a random hard game names its seed, which plays it again" with scenarios {
   with_tool(() => {
     first = run_command("--hard")
     title = first.stdout.split_in(ascii_set("()")).get(1) else panic("the title has the seed")

@@ -35,14 +35,14 @@ test "a slip in an earlier day's verb is marked against that verb" {
   expect pairs_on(page) == love_pair
 }
 
-test "a slip in its negation leaves its root unblamed" {
+test "a slip in an earlier verb's negation leaves its root unblamed" {
   var game = after_skips(5, seed: 3)
   page = rows_of(game.respond("nuusulad bukus duleb"))
   expect mistakes_on(page) == ["XX u doesn't belong here (compare 9 and 14)"]
   expect page.has(`ok sulad means "love"`)
 }
 
-test "a slip in the day's verb is marked against that, and so is any in the hard game" {
+test "a slip in the day's verb, or in any verb in the hard game, is marked against the day's" {
   var ordinary = after_skips(5), hard = after_skips(5, mode: :hard)
   expect mistakes_on(rows_of(ordinary.respond("tinomus bomunor dures on")))
     == [`XX dures doesn't mean "admire" (compare 10 and 12)`]

@@ -87,7 +87,7 @@ test "the examples settle every answer" {
   }
 }
 
-test "without the child, they don't" {
+test "without the child's remarks, the examples don't settle every answer" {
   puzzle = generate(1)
   audience = puzzle.audiences[0]
   flattery = audience.examples.filter(example => example.speaker is :ambassador)
@@ -117,7 +117,7 @@ test "a hard game has its seed's tongue, sentences and questions, but no child" 
   }
 }
 
-test "both counts come up on each day, and her former remarks are as often early as late" {
+test "both counts come up on each day, and the child's former remarks are as often early as late" {
   var counts = Set<(Int, Int)>(), early = [0; 4], late = [0; 4]
   for seed in 0..200 {
     ordinary = generate(seed)

@@ -212,7 +212,11 @@ test "every rejected reply has a mistake, and every mistake but a space has a pa
   }
 }
 
-test "so does any text at all" (seed: Int, stage: Stage, line: Text) {
+test "any text that's rejected has a mistake, and every mistake but a space has a pair" (
+  seed: Int,
+  stage: Stage,
+  line: Text,
+) {
   setting = setting_of(seed, stage)
   setting.expect_help(judge(setting.language, setting.audience, line))
 }
@@ -496,7 +500,11 @@ test "if the day's verb is asked for, any other is one mistake" (seed: Int, stag
   }
 }
 
-test "and it's marked as well as any other slip" (seed: Int, stage: Stage, topic: Topic) {
+test "if the day's verb is asked for, another verb and a missing part are both marked" (
+  seed: Int,
+  stage: Stage,
+  topic: Topic,
+) {
   setting = strict_setting(seed, stage)
   if topic == setting.audience.topic { return }
   wanted = Part.verb(setting.audience.model_reply().verb)
@@ -528,7 +536,10 @@ fn slips_of(word: Str, letter: Char) -> List<Text> {
 type ShortWord = List<Letter> where it.size <= 5
 type Letter = a | b | c
 
-test "just those are slips" (typed: ShortWord, meant: ShortWord) {
+test "a slip is one letter added, dropped or changed, or two neighbors swapped, and nothing else" (
+  typed: ShortWord,
+  meant: ShortWord,
+) {
   (one, other) =
     (typed.map(letter => letter.name).join(""), meant.map(letter => letter.name).join(""))
   slips = "abc".char_list().flat_map(letter => slips_of(other, letter))

@@ -18,12 +18,12 @@ test "a rude verb is unkind unless it's negated, and a kind one only if it is" {
   expect Tally { topic: :affection, positions: [0, 2, 3] }.unkind_count(examples) == count
 }
 
-test "on day 1, any three will do that aren't all alike" {
+test "on day 1, a tally may name any three examples that aren't all alike" {
   expect fair_positions(["loves", "loves", "loves", "hates"], :affection)
     == [[0, 1, 3], [0, 2, 3], [1, 2, 3]]
 }
 
-test "later, she names an old verb and a negation, and no two new verbs that cancel out" {
+test "from day 2, a tally names an old verb and a negation, and no two new verbs that cancel out" {
   expect fair_positions(["loves", "hates", "admires", "despises", "does not admire"], :esteem)
     == [[0, 1, 4], [0, 3, 4]]
 }

@@ -144,11 +144,11 @@ test "no word is offensive, or is one of the game's nouns or verbs in English" (
   expect not has_ugly_word(tongue_of(seed))
 }
 
-test "nor is it in a seed that has to draw again" {
+test "a seed that has to draw again has no offensive word, nor any of the game's English ones" {
   expect not has_ugly_word(tongue_of(each(unlucky_seeds)))
 }
 
-test "any other seed keeps its first draw, and so its puzzle" {
+test "a seed keeps its first draw, and so its puzzle, unless that has an unwanted word" {
   var first = random.new(each(0..300))
   var rng = copy first
   drawn = draw(edit first)
