@@ -1,6 +1,6 @@
 import unicode
 import ./grammar { Part }
-import ./helpers { after_skips, say, skip }
+import ./helpers { after_skips, blocks_of, rows_of, say, skip }
 
 fn Game.right_line(self) -> Text {
   if @question() is :reply { @puzzle.tongue.speak(@answer()) } else { english.write(@answer()) }
@@ -61,6 +61,19 @@ test "searching the notes doesn't see through the interpreter" {
   expect say(edit game, "notes hates").count(" The ") == 1
 }
 
+test "a number in the notes may have punctuation, a leading zero or a stray and" {
+  (second, seventh) = (
+    "2 nodus sitor sulan The duke loves the cook.",
+    "7* nodus tinomor tubil The duke hates the poet.",
+  )
+  (search, row) = each(("#2", second), ("02", second), ("7*", seventh), ("7 and", seventh))
+  var game = Game(1)
+  expect blocks_of(game.respond("notes {search}")) == [
+    "Your notes. Only the daughter's opinions (*) can be taken as they stand. {row}",
+    say(edit game, ""),
+  ]
+}
+
 test "hints go through every pair that the answer needs, at every question" (seed: Int) {
   var game = Game(seed, each(Mode.all))
   while not game.is_over() {
@@ -69,6 +82,22 @@ test "hints go through every pair that the answer needs, at every question" (see
     for _ in 0..=needed { hints.push(say(edit game, "hint")) }
     expect Set.of(hints).size == needed and hints[needed] == hints[0]
     _ = say(edit game, "skip")
+  }
+}
+
+test "hints give the verb, the roles, the subject and the object in turn, and then start again" {
+  var game = Game(1)
+  verb = (`whether the root is "love" or "hate"`, "7*")
+  for (difference, second) in [
+    verb,
+    ("who is the subject and who is the object", "4"),
+    (`the root for "cook"`, "2"),
+    (`the root for "poet"`, "2"),
+    verb,
+  ] {
+    rows = rows_of(game.respond("hint"))
+    expect rows[1] == "These differ only in {difference}:"
+    expect rows[2].starts_with("1 ") and rows[3].starts_with("{second} ")
   }
 }
 
@@ -85,6 +114,21 @@ test "a perfect game scores every question" (seed: Int) {
   var game = Game(seed), last_page = ""
   while not game.is_over() { last_page = say(edit game, game.right_line()) }
   expect last_page.contains("You got 12 of 12") and last_page.contains("Royal Interpreter")
+}
+
+test "the Queen's title for the player goes by the score" {
+  (points, title) = each(
+    (4, "Assistant to the Ambassador's Daughter"),
+    (5, "Under-Secretary for Plain Speaking"),
+    (8, "Under-Secretary for Plain Speaking"),
+    (9, "Keeper of the Queen's Insults"),
+    (11, "Keeper of the Queen's Insults"),
+  )
+  var game = Game(1)
+  for _ in 0..points { _ = game.respond(game.right_line()) }
+  expect skip(edit game, 12 - points).ends_with(
+    "You got {points} of 12 at the first try, with no hint. The Queen names you {title}."
+  )
 }
 
 test "a mistake, a hint or a skip costs that question's point, and nothing else does" {

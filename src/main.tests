@@ -31,6 +31,17 @@ test "a random hard game names its seed, which plays it again" with scenarios {
   })
 }
 
+test "quit names a negative seed in a form that plays it again" with scenarios {
+  with_tool(() => {
+    first = run_command("--seed=-1 --hard", input: "quit\n")
+    expect first.stdout.starts_with("\nTHE FLATTERING INTERPRETER (seed -1, hard)\n")
+    expect first.stdout.ends_with(
+      "\nYou slip away. To meet this ambassador again, use --seed -1 --hard.\n"
+    )
+    expect run_command("--seed -1 --hard", input: "quit\n") == first
+  })
+}
+
 test "bytes that aren't text are read as symbols" with scenarios {
   with_tool(() => {
     alone = run_command("--seed 1", input: [0xff, 0xfe, '\n'])

@@ -1,5 +1,5 @@
 // Checks the pages that mark a wrong reply.
-import ./helpers { after_skips, rows_of, say, skip }
+import ./helpers { after_skips, blocks_of, rows_of, say, skip }
 import ./meaning { Statement, Topic }
 import ./puzzle { Mode, Stage }
 
@@ -50,6 +50,18 @@ test "a slip in the day's verb, or in any verb in the hard game, is marked again
     == [`XX sulen doesn't mean "admire" (compare 8 and 11)`]
 }
 
+test "a slip in a rude verb is marked against that verb, but in the hard game against the day's" {
+  var ordinary = after_skips(11), hard = after_skips(11, mode: :hard)
+  line = "sitidusab lumutor tubli"
+  expect rows_of(ordinary.respond(line)).filter(row => row.starts_with("XX"))
+    == [`XX tubli doesn't mean "hate" (compare 1 and 7)`]
+  [marks, pair, tally, _] = blocks_of(hard.respond(line)) else panic("a tally follows the pair")
+  expect marks.count("XX") == 1
+  expect marks.contains(`XX tubli doesn't mean "suspect" (compare 20 and 25)`)
+  expect pair.starts_with(`These differ only in whether the root is "trust" or "suspect": 20 `)
+  expect tally == "His daughter counts on her fingers: of 16, 21 and 25, exactly two are unkind."
+}
+
 test "a wrong space costs the point, but no part is blamed for it" {
   var game = after_skips(2)
   page = rows_of(game.respond(each("situs nodorsulan", "situsnodorsulan", "sit us nod or sulan")))
@@ -96,6 +108,48 @@ test "a negation that's wrongly joined to its verb, or parted from it, is out of
   var game = after_skips(5, seed)
   page = rows_of(game.respond(line))
   expect mistakes_on(page) == [mistake] and pairs_on(page).size == 2 and spaces_on(page) == []
+}
+
+test "a misplaced negation is marked before a missing space, and only it has a pair" {
+  var game = after_skips(5)
+  page = rows_of(game.respond("tinomus bomunorsulanon"))
+  expect page.filter(row => row.starts_with("XX")) == [
+    "XX on marks negation, but isn't in its place (compare 11 and 13)",
+    `XX ... a space is missing between "bomunor" and "sulanon"`,
+  ]
+
+  expect page.has(`ok sulan means "love"`)
+  expect pairs_on(page).map(row => row.cut(' ').0) == ["11", "13*"]
+}
+
+test "in the hard game, an earlier day's verb is marked beside a missing space" {
+  var game = after_skips(5, mode: :hard)
+  page = game.respond("tinomusbomunor sulan on")
+  expect rows_of(page).filter(row => row.starts_with("XX")) == [
+    `XX sulan doesn't mean "admire" (compare 8 and 11)`,
+    `XX ... a space is missing between "tinomus" and "bomunor"`,
+  ]
+
+  expect pairs_on(rows_of(page)).map(row => row.cut(' ').0) == ["8", "11"]
+  expect blocks_of(page)[2]
+    == "His daughter counts on her fingers: of 3, 11 and 12, exactly two are unkind."
+}
+
+test "a sentence that's spaced as twelve words is a speech, and costs nothing" {
+  var game = after_skips(2)
+  expect say(edit game, "sit u s n o d o r s u l an")
+    == "That's a speech. One short sentence will do."
+  expect say(edit game, "situs nodor sulan").starts_with("Well said.")
+  expect skip(edit game, 9).contains("You got 1 of 12")
+}
+
+test "a sentence that's spaced as eleven words is marked, and costs the point" {
+  var game = after_skips(2)
+  page = rows_of(game.respond("sit u s n o d o r s u lan"))
+  expect marks_on(page).size == 5 and mistakes_on(page) == [] and pairs_on(page) == []
+  expect spaces_on(page).size == 8 and spaces_on(page).all(row => row.contains("doesn't belong"))
+  expect say(edit game, "situs nodor sulan").starts_with("Well said.")
+  expect skip(edit game, 9).contains("You got 0 of 12")
 }
 
 test "spaces that leave no root whole still cost nothing" {
