@@ -1,6 +1,6 @@
 // Writes statements in English, and reads the player's translations.
-import unicode
 import ./meaning { Noun, Owner, Phrase, Statement, Verb, all_verbs }
+import ./tidying
 
 pub fn verb_text(verb: Verb) -> Str {
   if verb.is_kind { verb.topic.kind } else { verb.topic.rude }
@@ -25,79 +25,6 @@ pub fn write(statement: Statement) -> Text {
   subject = phrase_text(statement.subject)
   opening = subject[..1].upper_ascii() + subject[1..]
   "{opening} {opinion_text(statement)} {phrase_text(statement.object)}."
-}
-
-// This makes an emoji of the digit before it.
-const keycap: Char = '\u{20e3}'
-
-// Returns the first and last code of each range of characters that have the property.
-fn ranges_with(property: Str) -> List<(Int, Int)> {
-  codes = unicode.property_ranges(property) else panic("Unicode has that property")
-  codes.chunks(2).map(range => (range[0], range[1]))
-}
-
-// These take in the codes that are set aside for later emoji.
-const pictographs: List<(Int, Int)> = ranges_with("Extended_Pictographic")
-
-// Most emoji are symbols to Unicode, but not all.
-fn is_emoji(char: Char) -> Bool {
-  code = Int(char)
-  char == keycap or (code > 0x7f and pictographs.any(((first, last)) => first <= code <= last))
-}
-
-// A proof can't see into Unicode's tables, so this names the letters of the tongues itself.
-fn is_punctuation(char: Char) -> Bool {
-  char is not 'a'..='z' and (unicode.is_punctuation_or_symbol(char) or is_emoji(char))
-}
-
-// Variation selectors are among the characters that Unicode calls ignorable.
-fn is_invisible(char: Char) -> Bool {
-  unicode.category(char) is :format or unicode.is_default_ignorable(char)
-}
-
-// Drops whatever prints nothing. A keycap's digit goes too, or trimming would leave it behind.
-fn tidied(line: Str) -> Text {
-  claim if is_printable_ascii(line) { result == line }
-
-  if is_printable_ascii(line) { return line }
-  var text = ""
-  for char in line.chars {
-    if char == keycap and text.bytes.last() is some('0'..='9') { _ = text.pop() }
-    if not is_invisible(char) { text.push_char(char) }
-  }
-
-  text
-}
-
-pub spec fn is_letters(text: [u8]) -> Bool {
-  every letter in text { 'a' <= letter <= 'z' }
-}
-
-fn bare(word: Str) -> Text {
-  claim if is_letters(word) { result == word }
-
-  unicode.trim_where(word, is_punctuation).lower_ascii()
-}
-
-fn is_printable_ascii(line: [u8]) -> Bool { line.all(byte => byte is ' '..='~') }
-
-// A proof can't see into Unicode's spaces either, so an ordinary line is split without them.
-fn split_at_spaces(line: Str) -> List<Str> {
-  claim if is_printable_ascii(line) { result == line.word_list() }
-
-  if is_printable_ascii(line) { line.words().list() } else { unicode.words(line) }
-}
-
-// Returns a typed line's words, in lower case and without the punctuation or emoji around them. A
-// comma separates them just as a space does.
-pub fn words_of(line: Str) -> List<Text> {
-  spec spaced = line.replace(",", " ")
-  spec is_plain = is_printable_ascii(spaced)
-    and every word in spaced.word_list() { word.size > 0 and is_letters(word) }
-  claim if is_plain { result == spaced.word_list() }
-
-  words = split_at_spaces(tidied(line.replace(",", " "))).map(word => bare(word))
-  words.filter(word => word != "")
 }
 
 pub type Unreadable = no_verb | not_a_phrase(Text)
@@ -138,7 +65,7 @@ fn strip_auxiliary(edit words: List<Text>) -> Bool {
 // Reads a translation. The puzzle isn't about English, so "the" and agreement are optional. If the
 // people and objects are `given`, an opinion alone, such as "does not love", is enough.
 pub fn read(line: Str, given: Statement? = none) -> Statement {
-  words = words_of(line)
+  words = tidying.words_of(line)
   for at, word in words {
     verb = read_verb(word) else continue
     var before = copy words[..at]

@@ -10,6 +10,7 @@ import ./puzzle { Audience, Mode, Puzzle, Stage }
 import ./reading
 import ./reply
 import ./story
+import ./tidying
 import ./tongue
 
 // Each audience asks these in turn.
@@ -41,12 +42,12 @@ const command_help: List<Text> = [
   "quit         leave the court",
 ]
 
-spec fn is_just(line: Str, word: Str) -> Bool { english.words_of(line) is [only] and only == word }
+spec fn is_just(line: Str, word: Str) -> Bool { tidying.words_of(line) is [only] and only == word }
 
-spec fn is_ask(line: Str) -> Bool { english.words_of(line) is ["ask", ..] }
+spec fn is_ask(line: Str) -> Bool { tidying.words_of(line) is ["ask", ..] }
 
 spec fn is_command(line: Str) -> Bool {
-  english.words_of(line) is [] | ["notes" | "ask", ..] | ["hint" | "skip" | "help" | "quit"]
+  tidying.words_of(line) is [] | ["notes" | "ask", ..] | ["hint" | "skip" | "help" | "quit"]
 }
 
 fn read_command(line: Str) -> Command? {
@@ -55,7 +56,7 @@ fn read_command(line: Str) -> Command? {
   claim (result is some(:skip)) == is_just(line, "skip")
   claim (result is some(:quit)) == is_just(line, "quit")
 
-  words = english.words_of(line)
+  words = tidying.words_of(line)
   match words {
     [] => :repeat
     ["notes", ..] => :notes(words[1..].join(" "))
@@ -220,7 +221,7 @@ fn Game.check_translation(edit self, edit page: Page, line: Str) {
 
 // A reply with the odd English word in it is still an attempt at the tongue.
 fn Game.is_english(self, line: Str) -> Bool {
-  words = tongue.typed_words(line)
+  words = tidying.tongue_words(line)
   words.count(word => english.is_noun_or_verb(word)) > words.count(
     word => @puzzle.tongue.is_noun_or_verb(word) and not english.is_noun_or_verb(word)
   )
@@ -269,7 +270,7 @@ fn numbers_in(search: Str) -> List<Int>? {
 
 fn Game.show_notes(self, edit page: Page, search: Str) {
   examples = @audience().examples
-  wanted = tongue.without_hyphens(search)
+  wanted = tidying.without_hyphens(search)
   numbers = numbers_in(search)
   found = List.filled_by(examples.size, at => at).filter(at => {
     if numbers is some(listed) { return listed.has(at + 1) }
@@ -408,7 +409,7 @@ pub fn Game.respond(edit self, line: Str) -> Page {
   // When a reply is due, a line with no root in it changes nothing, apart from three commands.
   spec is_stray = old @finished % 3 == 2
     and (old @puzzle).tongue.is_rootless(line)
-    and english.words_of(line) is not ["hint" | "skip" | "quit"]
+    and tidying.words_of(line) is not ["hint" | "skip" | "quit"]
   claim if is_stray { identical(self, old self) }
 
   // An ask answers no question, costs no point, and leaves no trace for a later page to show.

@@ -230,7 +230,7 @@ test "any English that names a noun or a verb is sent back for free" (seed: Int,
 
 test "a reply with just one word left in English is marked" (seed: Int) {
   var game = after_skips(2, seed)
-  var words = tongue.typed_words(game.right_line())
+  var words = tidying.tongue_words(game.right_line())
   words[each(0..3)] = "cook"
   expect say(edit game, words.join(" ")).contains("That isn't a sentence") and game.has_slipped
 }
@@ -285,7 +285,7 @@ test "a line with no root in it is never marked as a reply" (
 ) {
   start = after_skips(Int(day) % 4 * 3 + 2, seed)
   rootless = scraps.filter(scrap => {
-    word = tongue.without_hyphens(start.line_of([scrap])).lower_ascii()
+    word = tidying.without_hyphens(start.line_of([scrap])).lower_ascii()
     not start.roots().any(root => word.contains(root))
   })
 
@@ -462,7 +462,7 @@ test "seeds whose first tongue has an unwanted word play to their end without on
   while not game.is_over() {
     said = game.audience().examples.map(example => example.statement) + [game.answer()]
     for word in said.flat_map(
-      statement => tongue.typed_words(game.puzzle.tongue.speak(statement))
+      statement => tidying.tongue_words(game.puzzle.tongue.speak(statement))
     ) {
       expect not ["nazi", "sodom", "semen", "moron", "boner"].any(ugly => word.starts_with(ugly))
       expect word[..] is not "dukes" | "loves"

@@ -1,5 +1,6 @@
 import ./marks { Fault, lessons_to_review }
 import ./puzzle { Stage }
+import ./tidying
 
 // One audience of one puzzle.
 data Setting { language: Tongue, audience: Audience }
@@ -551,7 +552,7 @@ test "a slip is one letter added, dropped or changed, or two neighbors swapped, 
 expect is_slip_for("sul\u{e9}n", "sulan")
 
 fn Setting.right_texts(self, topic: Topic) -> List<Text> {
-  tongue.typed_words(@language.speak(@audience.brief.on_topic(topic)))
+  tidying.tongue_words(@language.speak(@audience.brief.on_topic(topic)))
 }
 
 // Says whether the words are the right reply on this topic, but for one slip in one of them.

@@ -1,5 +1,6 @@
 // Finds the wrong spaces in a line that spells a sentence but for them.
 import ./meaning { Statement }
+import ./tidying
 import ./tongue { Tongue }
 
 // A space that's missing or doesn't belong, and the letters on each side of it.
@@ -21,7 +22,7 @@ fn ends_of(words: [Text]) -> Set<Int> {
 // Returns where the statement's words should end. Whether a negation is joined to its verb is a
 // rule with a pair of its own, so that's left as it was typed, for the marks to find.
 fn mended_ends(language: Tongue, said: Statement, typed_ends: Set<Int>) -> Set<Int> {
-  var ends = ends_of(tongue.typed_words(language.speak(said))), letters = 0
+  var ends = ends_of(tidying.tongue_words(language.speak(said))), letters = 0
   for part in language.grammar.words(said).flatten() {
     start = letters
     letters += language.spelling(part).size
@@ -35,7 +36,7 @@ fn mended_ends(language: Tongue, said: Statement, typed_ends: Set<Int>) -> Set<I
 
 // Puts the line's spaces right. If no spacing would make it a sentence, it's left as it is.
 pub fn mend(language: Tongue, line: Str) -> Mended {
-  words = tongue.typed_words(line)
+  words = tidying.tongue_words(line)
   letters = words.join("")
   said = language.understand_unspaced(letters) else return Mended { line }
   typed = ends_of(words)

@@ -2,16 +2,16 @@
 part proofs/inventing, proofs/speaking, proofs/splitting
 
 import random
-import unicode
 import ./english
 import ./grammar { Grammar, Part, Word }
 import ./meaning { Noun, Statement, all_verbs }
+import ./tidying { tongue_words }
 
 pub type Tongue { pub readonly grammar: Grammar, spellings: Map<Part, Text> }
   claim every part: Part { @spellings.has(part) }
   claim are_distinctive(@spellings)
 
-spec fn is_spelling(text: [u8]) -> Bool { text.size >= 2 and english.is_letters(text) }
+spec fn is_spelling(text: [u8]) -> Bool { text.size >= 2 and tidying.is_letters(text) }
 
 spec fn begin_alike(a: [u8], b: [u8]) -> Bool {
   a.size >= 2 and b.size >= 2 and a[0] == b[0] and a[1] == b[1]
@@ -335,21 +335,9 @@ pub fn Tongue.is_noun_or_verb(self, word: Str) -> Bool {
   is_known(pieces) and has_root(pieces)
 }
 
-// Dashes go too, since in a terminal they look like hyphens.
-pub fn without_hyphens(line: Str) -> Text {
-  claim if line.replace("-", "").is_ascii() { result == line.replace("-", "") }
-
-  text = line.replace("-", "")
-  if text.is_ascii() { return text }
-  unicode.split_where(text, char => unicode.category(char) is :dash_punctuation).join("")
-}
-
-// Returns a typed line's words. The player may put hyphens between the parts.
-pub fn typed_words(line: Str) -> List<Text> { english.words_of(without_hyphens(line)) }
-
 // No word of the line contains the root of any noun or verb.
 pub spec fn Tongue.is_rootless(self, line: Str) -> Bool {
-  every word in typed_words(line) {
+  every word in tongue_words(line) {
     every part: Part { not (part.is_root() and word.contains(@spelling(part))) }
   }
 }
@@ -359,20 +347,20 @@ pub fn Tongue.has_root_in(self, line: Str) -> Bool {
   claim result == not @is_rootless(line)
 
   roots = all_roots()
-  typed_words(line).any(word => roots.any(root => word.contains(@spelling(root))))
+  tongue_words(line).any(word => roots.any(root => word.contains(@spelling(root))))
 }
 
 // Splits each word of a typed line into pieces.
 pub fn Tongue.hear(self, line: Str) -> List<List<Piece>> {
-  typed_words(line).map(word => @split(word))
+  tongue_words(line).map(word => @split(word))
 }
 
 // Returns the parts of each typed word, or none if some of the line isn't a part.
 fn Tongue.words_in(self, line: Str) -> List<Word>? {
-  claim every words: List<Word> { (result == words) == @spells(words, typed_words(line)) }
+  claim every words: List<Word> { (result == words) == @spells(words, tongue_words(line)) }
 
   heard = @hear(line)
-  spec texts = typed_words(line)
+  spec texts = tongue_words(line)
   if not heard.all(word => is_known(word)) { return none }
   found = heard.map(word => parts_of(word))
   prove every words: List<Word> {
@@ -388,7 +376,7 @@ fn Tongue.words_in(self, line: Str) -> List<Word>? {
 pub fn Tongue.understand(self, line: Str) -> Statement? {
   // Each sentence is understood as it was meant, and no other words are taken for it.
   claim every statement: Statement {
-    (result == statement) == @spells(@grammar.words(statement), typed_words(line))
+    (result == statement) == @spells(@grammar.words(statement), tongue_words(line))
   }
 
   words = try @words_in(line)
@@ -418,7 +406,7 @@ pub proof fn speech_is_understood(tongue: Tongue, statement: Statement, joint: S
 // A line means something only if its words are just those that the ambassador would use.
 pub proof fn only_speech_is_understood(tongue: Tongue, statement: Statement, line: Str) {
   require tongue.understand(line) == statement
-  claim typed_words(line).join(" ") == tongue.speak(statement)
+  claim tongue_words(line).join(" ") == tongue.speak(statement)
 }
 
 // Every sentence has its subject's root, so a line with no root in it can't pass as a reply.

@@ -53,7 +53,7 @@ proof fn words_are_typed(tongue: Tongue, words: [Word], line: Str) {
   require every word in words { word.size > 0 }
   require unhyphenated(line) == texts.join(" ")
 
-  claim tongue.spells(words, typed_words(line))
+  claim tongue.spells(words, tongue_words(line))
 
   replacing_drops_hyphens(line)
   prove every at in 0..words.size { is_spelling(texts[at]) } by {
