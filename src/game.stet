@@ -18,11 +18,11 @@ type Question = remark | aside | reply
 
 pub type Game {
   seed: Int,
-  puzzle: Puzzle,
-  finished: Size = 0,         // how many questions have been answered or skipped
-  hints: Size = 0,            // how many have been given for the current question
-  has_slipped: Bool = false,  // whether the current question has had a wrong answer
-  unaided: Size = 0,          // how many were right at the first try, with no hint
+  pub readonly puzzle: Puzzle,
+  pub readonly finished: Size = 0,         // how many questions have been answered or skipped
+  hints: Size = 0,                         // how many have been given for the current question
+  pub readonly has_slipped: Bool = false,  // whether the current question has had a wrong answer
+  unaided: Size = 0,                       // how many were right at the first try, with no hint
   has_quit: Bool = false,
 }
 
@@ -82,7 +82,7 @@ fn Game.topics_so_far(self) -> List<Topic> { Topic.all[..=Int(@audience().topic)
 pub fn Game.is_over(self) -> Bool { @has_quit or @finished == @question_count() }
 
 // Returns the answer to the current question, or for a reply, one of them.
-fn Game.answer(self) -> Statement {
+pub fn Game.answer(self) -> Statement {
   match @question() {
     :remark => @audience().remark
     :aside => @audience().aside

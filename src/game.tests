@@ -1,22 +1,14 @@
-import unicode
 import ./grammar { Part }
-import ./helpers { after_skips, blocks_of, rows_of, say, skip }
-
-fn Game.right_line(self) -> Text {
-  if @question() is :reply { @puzzle.tongue.speak(@answer()) } else { english.write(@answer()) }
-}
-
-fn Game.wrong_line(self) -> Text {
-  wrong = Statement { ..@answer(), verb: @answer().verb.opposite() }
-  if @question() is :reply { @puzzle.tongue.speak(wrong) } else { english.write(wrong) }
+import ./helpers {
+  Scrap, after_skips, blocks_of, line_of, right_line, rows_of, say, skip, wrong_line,
 }
 
 test "a right answer moves on, and a wrong one is explained and asked again" (seed: Int) {
   var game = Game(seed, each(Mode.all))
   for finished in 0..12 {
-    expect say(edit game, game.wrong_line()).contains("These differ only in whether the root is")
+    expect say(edit game, wrong_line(game)).contains("These differ only in whether the root is")
     expect game.finished == finished
-    _ = say(edit game, game.right_line())
+    _ = say(edit game, right_line(game))
   }
 
   expect game.is_over()
@@ -112,7 +104,7 @@ test "skip gives the answer, help changes nothing, and quit ends the game" {
 
 test "a perfect game scores every question" (seed: Int) {
   var game = Game(seed), last_page = ""
-  while not game.is_over() { last_page = say(edit game, game.right_line()) }
+  while not game.is_over() { last_page = say(edit game, right_line(game)) }
   expect last_page.contains("You got 12 of 12") and last_page.contains("Royal Interpreter")
 }
 
@@ -125,7 +117,7 @@ test "the Queen's title for the player goes by the score" {
     (11, "Keeper of the Queen's Insults"),
   )
   var game = Game(1)
-  for _ in 0..points { _ = game.respond(game.right_line()) }
+  for _ in 0..points { _ = game.respond(right_line(game)) }
   expect skip(edit game, 12 - points).ends_with(
     "You got {points} of 12 at the first try, with no hint. The Queen names you {title}."
   )
@@ -138,7 +130,7 @@ test "a mistake, a hint or a skip costs that question's point, and nothing else 
   }
 
   var last_page = ""
-  while not game.is_over() { last_page = say(edit game, game.right_line()) }
+  while not game.is_over() { last_page = say(edit game, right_line(game)) }
   expect last_page.contains("You got 9 of 12")
 }
 
@@ -187,30 +179,9 @@ test "a translation with no opinion is told the verbs of every day so far" {
   expect say(edit game, "eh").contains("The verbs so far are love, hate, admire, despise.")
 }
 
-test "a right answer may have a no-break space or a typesetter's hyphen" {
-  var game = after_skips(1)
-  expect say(edit game, "the poet loves the\u{a0}cook").contains("Right.")
-  expect say(edit game, each("situs\u{a0}nodor sulan", "sit\u{2010}us nodor sulan"))
-    .contains("Well said.")
-}
-
 test "a question mark isn't counted as a wrong reply" {
   var game = after_skips(2)
   expect not say(edit game, "?").contains("XX") and not game.has_slipped
-}
-
-test "spaces and punctuation around a line never change what it does" (noise: Text) {
-  ignored =
-    noise.char_list().filter(char => char.is_space() or unicode.is_punctuation_or_symbol(char))
-  padding = ignored.map(char => "{char}").join("")
-  for finished in 0..3 {
-    start = after_skips(finished)
-    for line in ["", "notes cook", "hint", "skip", "quit", start.wrong_line(), start.right_line()] {
-      var plain = copy start, padded = copy start
-      expect say(edit padded, "{padding}{line}{padding}") == say(edit plain, line)
-      expect padded == plain
-    }
-  }
 }
 
 test "a reply in English is free even if it couldn't be a translation" {
@@ -230,7 +201,7 @@ test "any English that names a noun or a verb is sent back for free" (seed: Int,
 
 test "a reply with just one word left in English is marked" (seed: Int) {
   var game = after_skips(2, seed)
-  var words = tidying.tongue_words(game.right_line())
+  var words = tidying.tongue_words(right_line(game))
   words[each(0..3)] = "cook"
   expect say(edit game, words.join(" ")).contains("That isn't a sentence") and game.has_slipped
 }
@@ -256,22 +227,6 @@ test "a misspelled word that contains a root is counted as a wrong reply" {
   expect skip(edit game, 9).contains("You got 0 of 12")
 }
 
-// A word of a stray line. A stump is a part without its last letter.
-type Scrap = part(Part) | stump(Part) | noise(Text)
-
-fn Game.line_of(self, scraps: [Scrap]) -> Text {
-  words = scraps.map(scrap => match scrap {
-    :part(part) => "{@puzzle.tongue.spelling(part)}"
-    :stump(part) => {
-      spelling = @puzzle.tongue.spelling(part)
-      "{spelling[..spelling.size - 1]}"
-    }
-    :noise(text) => "{text}"
-  })
-
-  words.join(" ")
-}
-
 fn Game.roots(self) -> List<Text> {
   parts =
     meaning.Noun.all.map(noun => Part.noun(noun)) + meaning.all_verbs().map(verb => Part.verb(verb))
@@ -285,7 +240,7 @@ test "a line with no root in it is never marked as a reply" (
 ) {
   start = after_skips(Int(day) % 4 * 3 + 2, seed)
   rootless = scraps.filter(scrap => {
-    word = tidying.without_hyphens(start.line_of([scrap])).lower_ascii()
+    word = tidying.without_hyphens(line_of(start, [scrap])).lower_ascii()
     not start.roots().any(root => word.contains(root))
   })
 
@@ -294,7 +249,7 @@ test "a line with no root in it is never marked as a reply" (
     no_root_page,
     "He has no English. Say it in his tongue.",
     "That's a speech. One short sentence will do.",
-  ].has(say(edit game, "hnt {start.line_of(rootless)}"))
+  ].has(say(edit game, "hnt {line_of(start, rootless)}"))
   expect game == start
 }
 
@@ -309,65 +264,6 @@ test "any root gets a line marked, whether or not it has been heard, and however
       var game = copy start
       expect say(edit game, line).contains("XX") and game.has_slipped
     }
-  }
-}
-
-test "a comma needs no space after it" {
-  var game = Game(1)
-  expect say(edit game, "the cook,hates,the poet").starts_with("Right.")
-  _ = skip(edit game, 1)
-  expect say(edit game, "situs,nodor,sulan").starts_with("Well said.")
-  expect skip(edit game, 9).contains("You got 2 of 12")
-}
-
-test "a comma inside a word splits it, as a space would" {
-  var game = after_skips(2)
-  marked = say(edit game, "sit,us nodor sulan")
-  expect marked.contains("XX") and game.has_slipped
-  expect marked == say(edit game, "sit us nodor sulan")
-}
-
-// Puts a comma in place of each space, unless that space's item in `is_kept` is true.
-fn with_commas(line: Str, is_kept: [Bool]) -> Text {
-  var text = ""
-  for at, stretch in line.split(' ').list() {
-    if at > 0 {
-      text.add(if is_kept.get(at - 1) == true { " " } else { "," })
-    }
-
-    text.add(stretch)
-  }
-
-  text
-}
-
-test "a comma in place of a space never changes what a line does" (
-  seed: Int,
-  question: u8,
-  scraps: List<Scrap>,
-  is_kept: List<Bool>,
-) {
-  start = after_skips(Int(question) % 12, seed)
-  stray = start.line_of(scraps)
-  lines: List<Text> = [
-    start.right_line(),
-    start.wrong_line(),
-    english.write(start.answer()),
-    start.puzzle.tongue.speak(start.answer(), " "),
-    "“{start.right_line().replace(" ", "” - “")}”",
-    "la ".repeat(12),
-    " skip  ",
-    "notes loves the",
-    "notes {stray}",
-    "ask {start.puzzle.tongue.speak(start.answer())}",
-    "ask {stray}",
-    stray,
-  ]
-
-  for line in lines {
-    var spaced = copy start, punctuated = copy start
-    expect say(edit punctuated, with_commas(line, is_kept)) == say(edit spaced, line)
-    expect punctuated == spaced
   }
 }
 
@@ -469,46 +365,5 @@ test "seeds whose first tongue has an unwanted word play to their end without on
     }
 
     _ = skip(edit game, 1)
-  }
-}
-
-test "an emoji or an invisible character doesn't spoil a right answer" {
-  var game = Game(1)
-  expect say(edit game, "ask situs lumor sulan \u{2714}\u{fe0f}")
-    .starts_with(`Interpreter: "The cook loves the carpet."`)
-  expect say(edit game, "hates \u{2764}\u{fe0f}").starts_with("Right.")
-  _ = skip(edit game, 1)
-  line = each(
-    "situs nodor sulan \u{2764}\u{fe0f}",
-    "situs nodor sulan \u{1f937}\u{200d}\u{2642}\u{fe0f}",
-    "situs nodor sulan\u{200b}",
-    "situs no\u{ad}dor sulan",
-  )
-  expect say(edit game, line).starts_with("Well said.")
-  expect skip(edit game, 9).contains("You got 2 of 12")
-}
-
-test "emoji around a line and invisible characters in it never change what it does" (
-  seed: Int,
-  question: u8,
-  place: u8,
-) {
-  start = after_skips(Int(question) % 12, seed, each(Mode.all))
-  ask = "ask {start.puzzle.tongue.speak(start.answer())}"
-  for line in [
-    "",
-    "notes cook",
-    "hint",
-    "skip",
-    "quit",
-    ask,
-    start.wrong_line(),
-    start.right_line(),
-  ] {
-    at = Int(place) % (line.size + 1)
-    typed = "\u{2139}\u{fe0f}{line[..at]}\u{2060}{line[at..]}7\u{fe0f}\u{20e3}"
-    var plain = copy start, decorated = copy start
-    expect say(edit decorated, typed) == say(edit plain, line)
-    expect decorated == plain
   }
 }

@@ -1,7 +1,10 @@
 // What the tests share for playing a game and reading its pages. Most of them use seed 1, where
 // "sulan" is "love", "tubil" is "hate", "duris" is "admire", "dasur" is "despise", and "on"
 // negates.
+import ./english
 import ./game { Game }
+import ./grammar { Part }
+import ./meaning { Statement }
 import ./page { Page }
 import ./puzzle { Mode }
 
@@ -35,4 +38,36 @@ pub fn after_skips(questions: Int, seed: Int = 1, mode: Mode = :ordinary) -> Gam
   var game = Game(seed, mode)
   _ = skip(edit game, questions)
   game
+}
+
+// Returns the statement in the language that the current question is answered in.
+fn as_answer(game: Game, statement: Statement) -> Text {
+  if game.finished % 3 == 2 {
+    game.puzzle.tongue.speak(statement)
+  } else {
+    english.write(statement)
+  }
+}
+
+pub fn right_line(game: Game) -> Text { as_answer(game, game.answer()) }
+
+// Returns the right line, but with the opposite verb.
+pub fn wrong_line(game: Game) -> Text {
+  as_answer(game, Statement { ..game.answer(), verb: game.answer().verb.opposite() })
+}
+
+// A word of a stray line. A stump is a part without its last letter.
+pub type Scrap = part(Part) | stump(Part) | noise(Text)
+
+pub fn line_of(game: Game, scraps: [Scrap]) -> Text {
+  words = scraps.map(scrap => match scrap {
+    :part(part) => "{game.puzzle.tongue.spelling(part)}"
+    :stump(part) => {
+      spelling = game.puzzle.tongue.spelling(part)
+      "{spelling[..spelling.size - 1]}"
+    }
+    :noise(text) => "{text}"
+  })
+
+  words.join(" ")
 }
