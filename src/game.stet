@@ -6,7 +6,7 @@ import ./evidence { lessons_in }
 import ./marks { Mark }
 import ./meaning { Statement, Topic }
 import ./page { Page }
-import ./puzzle { Audience, Mode, Puzzle, Stage }
+import ./puzzle { Audience, Mode, Puzzle }
 import ./reading
 import ./reply
 import ./story
@@ -99,7 +99,7 @@ fn Game.open_audience(self, edit page: Page) {
   audience = @audience()
   scene = story.scene(audience.stage)
   page.paragraph("=== Day {Int(audience.stage) + 1}: {scene.title} ===")
-  opinions = possible_opinions(audience.topic, has_negation: audience.stage is not :gate)
+  opinions = possible_opinions(audience.topic, audience.stage.has_negation())
   page.paragraph(
     "{scene.setting} When the interpreter says \"{audience.topic.kind}\", the truth may be {opinions}."
   )
@@ -253,8 +253,9 @@ fn Game.check_reply(edit self, edit page: Page, line: Str) {
 }
 
 fn Game.negation_note(self) -> Text {
-  if @audience().stage is :gate { return "No verb is negated yet." }
-  "From example {@puzzle.audiences[Int(Stage.banquet)].first_new + 1} on, a verb may be negated."
+  if not @audience().stage.has_negation() { return "No verb is negated yet." }
+  first = @puzzle.audiences[Int(puzzle.first_stage_with_negation)].first_new
+  "From example {first + 1} on, a verb may be negated."
 }
 
 // Returns the numbers in a search that has nothing else but "and". One that's too large for an Int

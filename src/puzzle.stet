@@ -25,6 +25,12 @@ fn Stage.new_grammar(self) -> List<Lesson> {
   }
 }
 
+pub const first_stage_with_negation: Stage = Stage.all.first_where(
+  stage => stage.new_grammar().has(:negation)
+) else panic("a stage teaches it")
+
+pub fn Stage.has_negation(self) -> Bool { Int(self) >= Int(first_stage_with_negation) }
+
 pub data Audience {
   stage: Stage,
   topic: Topic,             // the topic that's new in this audience
