@@ -5,6 +5,7 @@ import ./english
 import ./evidence { lessons_in }
 import ./marks { Mark }
 import ./meaning { Statement, Topic }
+import ./notes
 import ./page { Page }
 import ./puzzle { Audience, Mode, Puzzle }
 import ./reading
@@ -77,7 +78,6 @@ fn Game.is_hard(self) -> Bool { @puzzle.mode is :hard }
 fn Game.question_count(self) -> Int { @puzzle.audiences.size * Question.all.size }
 fn Game.audience(self) -> read Audience { @puzzle.audiences[@finished / Question.all.size] }
 fn Game.question(self) -> Question { Question.all[@finished % Question.all.size] }
-fn Game.topics_so_far(self) -> List<Topic> { Topic.all[..=Int(@audience().topic)] }
 
 pub fn Game.is_over(self) -> Bool { @has_quit or @finished == @question_count() }
 
@@ -191,7 +191,7 @@ fn Game.ask_again(self, edit page: Page) {
 }
 
 fn Game.explain_english(self, edit page: Page, problem: english.Unreadable) {
-  verbs = @topics_so_far().map(topic => "{topic.kind}, {topic.rude}").join(", ")
+  verbs = @audience().topics_so_far().map(topic => "{topic.kind}, {topic.rude}").join(", ")
   page.paragraph(match problem {
     :no_verb => "I found no opinion in that. The verbs so far are {verbs}."
     :not_a_phrase("") => "Say who has the opinion, and of what, as in \"the cook loves the pie\"."
@@ -252,58 +252,6 @@ fn Game.check_reply(edit self, edit page: Page, line: Str) {
   }
 }
 
-fn Game.negation_note(self) -> Text {
-  if not @audience().stage.has_negation() { return "No verb is negated yet." }
-  first = @puzzle.audiences[Int(puzzle.first_stage_with_negation)].first_new
-  "From example {first + 1} on, a verb may be negated."
-}
-
-// Returns the numbers in a search that has nothing else but "and". One that's too large for an Int
-// is no example's, so it's left out.
-fn numbers_in(search: Str) -> List<Int>? {
-  words = search.words().filter(word => word != "and")
-  if words.is_empty() or not words.all(word => word.bytes.all(byte => byte.is_digit())) {
-    return none
-  }
-
-  words.filter_map(word => word.to_int())
-}
-
-fn Game.show_notes(self, edit page: Page, search: Str) {
-  examples = @audience().examples
-  wanted = tidying.without_hyphens(search)
-  numbers = numbers_in(search)
-  found = List.filled_by(examples.size, at => at).filter(at => {
-    if numbers is some(listed) { return listed.has(at + 1) }
-    @puzzle.tongue.speak(examples[at].statement).contains(wanted)
-      or english.write(examples[at].translation()).lower_ascii().contains(wanted)
-  })
-
-  if not found.is_empty() {
-    page.paragraph(match @puzzle.mode {
-      :ordinary => "Your notes. Only the daughter's opinions (*) can be taken as they stand."
-      :hard => "Your notes. No opinion here can be taken as it stands."
-    })
-
-    page.examples(@puzzle.tongue, examples, found)
-  }
-
-  for tally in @audience().tallies {
-    if tally.positions.any(at => found.has(at)) { page.tally(examples, tally) }
-  }
-
-  // A question may need a verb that no example is translated with.
-  topics = @topics_so_far()
-  if topics.any(topic => topic.kind.contains(wanted) or topic.rude.contains(wanted)) {
-    verbs = topics.map(topic => "{topic.kind}/{topic.rude}").join(", ")
-    page.paragraph("Kind and rude verbs so far: {verbs}.")
-  } else if found.is_empty() {
-    page.paragraph("Nothing in your notes has that.")
-  }
-
-  if search.is_empty() { page.paragraph(@negation_note()) }
-}
-
 // Each hint shows the next pair that the answer depends on, and after the last they start again.
 fn Game.show_hint(edit self, edit page: Page) {
   lessons = lessons_in(@answer())
@@ -335,7 +283,7 @@ fn Game.obey(edit self, edit page: Page, command: Command) {
   match command {
     :repeat => @ask_again(edit page)
     :notes(search) => {
-      @show_notes(edit page, search)
+      notes.add(edit page, @puzzle, @audience(), search)
       @ask_again(edit page)
     }
     :ask(sentence) => {

@@ -47,6 +47,8 @@ pub data Puzzle { mode: Mode, tongue: Tongue, audiences: List<Audience> }
 // Returns one of the replies that meet the brief.
 pub fn Audience.model_reply(self) -> Statement { @brief.on_topic(@topic) }
 
+pub fn Audience.topics_so_far(self) -> List<Topic> { Topic.all[..=Int(@topic)] }
+
 // Returns the tally of the day when the topic was new. The ordinary game has none.
 pub fn Audience.tally_for(self, topic: Topic) -> Tally? {
   @tallies.first_where(counted => counted.topic == topic)
