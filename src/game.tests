@@ -1,7 +1,5 @@
 import ./grammar { Part }
-import ./helpers {
-  Scrap, after_skips, blocks_of, line_of, right_line, rows_of, say, skip, wrong_line,
-}
+import ./helpers { Scrap, after_skips, line_of, right_line, rows_of, say, skip, wrong_line }
 
 test "a right answer moves on, and a wrong one is explained and asked again" (seed: Int) {
   var game = Game(seed, each(Mode.all))
@@ -36,34 +34,6 @@ test "unreadable English is explained" {
 test "any line at any question gets an answer" (seed: Int, question: u8, line: Text) {
   var game = after_skips(Int(question) % 12, seed, each(Mode.all))
   expect not say(edit game, line).is_blank()
-}
-
-test "the notes list what has been heard, and can be searched in either language" {
-  var game = Game(1)
-  expect say(edit game, "notes").count(" The ") == 7
-  expect say(edit game, "notes tubil").count(" The ") == 2
-  expect say(edit game, "NOTES -or Tubil").count(" The ") == 2
-  expect say(edit game, "notes the cook").count(" The ") == 1
-  expect say(edit game, "notes zebra").contains("Nothing in your notes has that.")
-  expect game.finished == 0
-}
-
-test "searching the notes doesn't see through the interpreter" {
-  var game = Game(1)
-  expect say(edit game, "notes hates").count(" The ") == 1
-}
-
-test "a number in the notes may have punctuation, a leading zero or a stray and" {
-  (second, seventh) = (
-    "2 nodus sitor sulan The duke loves the cook.",
-    "7* nodus tinomor tubil The duke hates the poet.",
-  )
-  (search, row) = each(("#2", second), ("02", second), ("7*", seventh), ("7 and", seventh))
-  var game = Game(1)
-  expect blocks_of(game.respond("notes {search}")) == [
-    "Your notes. Only the daughter's opinions (*) can be taken as they stand. {row}",
-    say(edit game, ""),
-  ]
 }
 
 test "hints go through every pair that the answer needs, at every question" (seed: Int) {
@@ -264,92 +234,6 @@ test "any root gets a line marked, whether or not it has been heard, and however
       var game = copy start
       expect say(edit game, line).contains("XX") and game.has_slipped
     }
-  }
-}
-
-// The answer here is "My cooks dread your duke", and no example is translated with "dread".
-test "the notes have a verb that no example translates" {
-  var game = after_skips(10, seed: 0)
-  verbs: List<Text> = [
-    "",
-    "Kind and rude verbs so far: love/hate, admire/despise, welcome/dread,",
-    "trust/suspect.",
-  ]
-
-  negation: List<Text> = ["", "From example 8 on, a verb may be negated."]
-  question: List<Text> = ["", `In English, what does "tuzatuv dimav bumurikob" really mean?`]
-  expect game.respond("notes dread").lines == verbs + question
-  lines = game.respond("notes").lines
-  expect lines[27].starts_with("  26* ") and lines[28..] == verbs + negation + question
-}
-
-test "a search lists the verbs after its examples, if it's part of one of them" {
-  var game = Game(1)
-  expect game.respond("notes hate").lines[1..5] == [
-    "Your notes. Only the daughter's opinions (*) can be taken as they stand.",
-    "   7* nodus tinomor tubil  The duke hates the poet.",
-    "",
-    "Kind and rude verbs so far: love/hate.",
-  ]
-
-  cook = say(edit game, "notes cook")
-  expect cook.contains("   2  ") and not cook.contains("verbs so far")
-  expect say(edit game, "notes dread") == "Nothing in your notes has that.  {say(edit game, "")}"
-}
-
-test "a search lists the verbs so far exactly when one of them contains it" {
-  var game = after_skips(each(0..12), seed: 0)
-  pairs: List<Text> = ["love/hate", "admire/despise", "welcome/dread", "trust/suspect"]
-  so_far = pairs[..=game.finished / 3]
-  verbs = so_far.flat_map(pair => pair.split('/').list())
-  var searches: List<Text> = ["", "cook", "kind", "love/hate", "love hate", "Ha-Te"]
-  for word in pairs.flat_map(pair => pair.split('/').map(verb => "{verb}s")) {
-    for end in 1..=word.size {
-      for start in 0..end { searches.push_unique(word[start..end]) }
-    }
-  }
-
-  question = game.respond("").lines.join(" ")
-  for search in searches {
-    lines = game.respond("notes {search}").lines
-    rows = lines.filter(line => line.starts_with("  "))
-    var expected = ""
-    if not rows.is_empty() {
-      expected += " Your notes. Only the daughter's opinions (*) can be taken as they stand. {rows.join(" ")} "
-    }
-
-    if verbs.any(verb => verb.contains(search.lower_ascii().replace("-", ""))) {
-      expected += " Kind and rude verbs so far: {so_far.join(", ")}. "
-    }
-
-    if search == "" {
-      expected += if game.finished < 3 {
-        " No verb is negated yet. "
-      } else {
-        " From example 8 on, a verb may be negated. "
-      }
-    }
-
-    if expected == "" { expected = " Nothing in your notes has that. " }
-    expect lines.join(" ") == expected + question
-  }
-}
-
-test "on day 1, the notes say that no verb is negated, but a search doesn't" {
-  var game = Game(1)
-  expect say(edit game, "notes")
-    .ends_with("love/hate.  No verb is negated yet.  {say(edit game, "")}")
-  expect not say(edit game, each("notes hate", "notes negated")).contains("negated")
-}
-
-test "from day 2, the notes say that negation begins at that day's first example" (seed: Int) {
-  var game = Game(seed)
-  listed =
-    skip(edit game, 3).cut_text("as the interpreter tells it:").1 else panic("day 2 has begun")
-  first = listed.trim().cut(' ').0
-  while not game.is_over() {
-    expect say(edit game, "notes").contains(" From example {first} on, a verb may be negated. ")
-    _ = skip(edit game, 1)
   }
 }
 

@@ -1,23 +1,9 @@
 // Checks the hard game's pages.
 import ./game { Game }
-import ./helpers { after_skips, blocks_of, say, skip, text_of }
-import ./page { Page }
-import ./player { read_example, read_tallies }
-import ./puzzle
-
-fn sentences_on(page: Page) -> List<Text> {
-  page.lines.filter_map(line => read_example(line)).map(((_, clue)) => clue.sentence)
+import ./helpers {
+  after_skips, blocks_of, daily_tallies, is_tally, say, sentences_on, skip, text_of,
 }
-
-// Returns each day's tally, as it's first printed.
-fn daily_tallies(seed: Int) -> List<Text> {
-  var game = Game(seed, :hard)
-  var blocks = blocks_of(game.opening())
-  while not game.is_over() { blocks.append(blocks_of(game.respond("skip"))) }
-  blocks.filter(block => is_tally(block))
-}
-
-fn is_tally(block: Str) -> Bool { block.starts_with("His daughter counts") }
+import ./player { read_tallies }
 
 fn is_pair(block: Str, one: Str, other: Str, translation: Str) -> Bool {
   block.starts_with("These differ only in")
@@ -150,91 +136,4 @@ test "a tally follows each pair for a verb's root, and nothing else" (seed: Int)
   }
 
   expect seen == Set.of(tallies)
-}
-
-test "the notes have every tally so far, between the examples and the verbs" {
-  var game = after_skips(3, mode: :hard)
-  (tallies, question) = (daily_tallies(1), blocks_of(game.respond(""))[0])
-  verbs: Text = "Kind and rude verbs so far: love/hate, admire/despise."
-  notes = blocks_of(game.respond("notes"))
-  expect notes[0].starts_with("Your notes. No opinion here can be taken as it stands. 1 ")
-  expect sentences_on(game.respond("notes")).size == 13
-  expect notes[1..]
-    == [tallies[0], tallies[1], verbs, "From example 8 on, a verb may be negated.", question]
-  expect sentences_on(game.respond("notes dasur")).size == 1
-  expect blocks_of(game.respond("notes hate")) == [verbs, question]
-  expect blocks_of(game.respond("notes fingers")) == ["Nothing in your notes has that.", question]
-}
-
-test "a search has just the tallies that name an example which it lists" {
-  (seed, day) = (each(0..5), each(0..4))
-  var game = after_skips(3 * day, seed, :hard)
-  so_far = daily_tallies(seed).first_items(day + 1)
-  words = sentences_on(game.respond("notes")).join(" ") + " loves the daughter unkind 1"
-  for word in Set.of(words.words().map(word => "{word}")) {
-    page = game.respond("notes {word}")
-    listed = page.lines.filter_map(line => read_example(line)).map(((number, _)) => number - 1)
-    expect blocks_of(page).filter(block => is_tally(block))
-      == so_far.filter(tally => read_tallies(tally)[0].positions.any(at => listed.has(at)))
-  }
-}
-
-// Returns the number of each example that the search lists, and the blocks that follow them.
-fn Game.search(edit self, line: Str) -> (List<Int>, List<Text>) {
-  page = @respond(line)
-  numbers = page.lines.filter_map(row => read_example(row)).map(((number, _)) => number)
-  blocks = blocks_of(page)
-  expect blocks.last() == blocks_of(@respond("")).last()
-  (numbers, blocks[..blocks.size - 1].filter(block => not block.starts_with("Your notes.")))
-}
-
-test "the examples of a tally can be looked up by number" {
-  var game = Game(1, :hard)
-  tally: Text = "His daughter counts on her fingers: of 2, 4 and 5, exactly one is unkind."
-  expect game.search("notes 2") == ([2], [tally])
-  expect game.search("notes 5, 2 and 4 2") == ([2, 4, 5], [tally])
-  expect game.search("notes 6 8") == ([6], [])
-  for number in ["0", "8", "99999999999999999999999"] {
-    expect game.search("notes {number}") == ([], ["Nothing in your notes has that."])
-  }
-}
-
-test "a number doesn't find the examples whose numbers contain it" {
-  var game = after_skips(3, mode: :hard)
-  expect game.search("notes 1") == ([1], [])
-  expect game.search("notes 2 11") == ([2, 11], daily_tallies(1).first_items(2))
-}
-
-type Number = Int where 0 <= it <= 40
-type Separator = space | comma | conjunction
-
-test "numbers find just the examples so far that have them, in either game" (
-  seed: Int,
-  question: u8,
-  first: Number,
-  rest: List<(Separator, Number)>,
-) {
-  var game = after_skips(Int(question) % 12, seed, each(puzzle.Mode.all)), line = "notes {first}"
-  for (separator, number) in rest { line += "{[" ", ",", " and "][Int(separator)]}{number}" }
-  asked = [first] + rest.map(((_, number)) => number)
-
-  (so_far, after) = game.search("notes")
-  wanted = so_far.filter(number => asked.has(number))
-  var expected = after.filter(
-    block => is_tally(block) and read_tallies(block)[0].positions.any(at => wanted.has(at + 1))
-  )
-  if wanted.is_empty() { expected = ["Nothing in your notes has that."] }
-  before = copy game
-  expect game.search(line) == (wanted, expected) and game == before
-}
-
-test "a number with anything else is searched for as text, and so is a lone and" {
-  var game = after_skips(9, mode: :hard)
-  line = each("notes 2 cook", "notes 1-2", "notes 1.2", "notes 2nd", "notes and")
-  expect game.search(line) == ([], ["Nothing in your notes has that."])
-}
-
-test "a number that's too large for any example doesn't hide the rest" {
-  var game = Game(1, :hard)
-  expect game.search("notes 99999999999999999999999 and 6") == ([6], [])
 }

@@ -6,6 +6,7 @@ import ./game { Game }
 import ./grammar { Part }
 import ./meaning { Statement }
 import ./page { Page }
+import ./player { read_example }
 import ./puzzle { Mode }
 
 // Returns the whole page as one line, without the blank line that it begins with.
@@ -70,4 +71,18 @@ pub fn line_of(game: Game, scraps: [Scrap]) -> Text {
   })
 
   words.join(" ")
+}
+
+pub fn sentences_on(page: Page) -> List<Text> {
+  page.lines.filter_map(line => read_example(line)).map(((_, clue)) => clue.sentence)
+}
+
+pub fn is_tally(block: Str) -> Bool { block.starts_with("His daughter counts") }
+
+// Returns each day's tally in the hard game, as it's first printed.
+pub fn daily_tallies(seed: Int) -> List<Text> {
+  var game = Game(seed, :hard)
+  var blocks = blocks_of(game.opening())
+  while not game.is_over() { blocks.append(blocks_of(game.respond("skip"))) }
+  blocks.filter(block => is_tally(block))
 }
