@@ -1,5 +1,6 @@
 // One game: it takes the player's lines, and returns pages to print.
 import printf
+import ./commands { Command, command_help, is_ask, is_command, is_just, read_command }
 import ./ending
 import ./english
 import ./evidence { lessons_in }
@@ -27,48 +28,8 @@ pub type Game {
   has_quit: Bool = false,
 }
 
-type Command = repeat | notes(Text) | ask(Text) | hint | skip | help | quit
-
 // What comes of trying a sentence on the interpreter.
 type Interpretation = translated(Statement) | not_a_sentence | unavailable
-
-const command_help: List<Text> = [
-  "notes        list every example so far",
-  "notes TEXT   list those that contain TEXT, in either language",
-  "notes 2 5    list those with these numbers",
-  "ask TEXT     try a sentence of the tongue on the interpreter, for free",
-  "hint         show a pair of examples that helps with this question",
-  "skip         be told the answer, and move on",
-  "help         show this list",
-  "quit         leave the court",
-]
-
-spec fn is_just(line: Str, word: Str) -> Bool { tidying.words_of(line) is [only] and only == word }
-
-spec fn is_ask(line: Str) -> Bool { tidying.words_of(line) is ["ask", ..] }
-
-spec fn is_command(line: Str) -> Bool {
-  tidying.words_of(line) is [] | ["notes" | "ask", ..] | ["hint" | "skip" | "help" | "quit"]
-}
-
-fn read_command(line: Str) -> Command? {
-  claim (result is not none) == is_command(line)
-  claim (result is some(:ask(_))) == is_ask(line)
-  claim (result is some(:skip)) == is_just(line, "skip")
-  claim (result is some(:quit)) == is_just(line, "quit")
-
-  words = tidying.words_of(line)
-  match words {
-    [] => :repeat
-    ["notes", ..] => :notes(words[1..].join(" "))
-    ["ask", ..] => :ask(words[1..].join(" "))
-    ["hint"] => :hint
-    ["skip"] => :skip
-    ["help"] => :help
-    ["quit"] => :quit
-    else => none
-  }
-}
 
 pub fn Game.new(seed: Int, mode: Mode = :ordinary) -> Game {
   Game { seed, puzzle: puzzle.generate(seed, mode) }
@@ -259,7 +220,7 @@ fn Game.show_hint(edit self, edit page: Page) {
   @hints += 1
 }
 
-fn Game.interpret(self, sentence: Str) -> Interpretation {
+fn Game.ask_interpreter(self, sentence: Str) -> Interpretation {
   spec meant = @puzzle.tongue.understand(sentence)
   spec is_away = @finished % 3 == 1 or @finished + 1 == 3 * @puzzle.audiences.size
   claim (result is :unavailable) == is_away
@@ -287,7 +248,7 @@ fn Game.obey(edit self, edit page: Page, command: Command) {
       @ask_again(edit page)
     }
     :ask(sentence) => {
-      page.paragraph(match @interpret(sentence) {
+      page.paragraph(match @ask_interpreter(sentence) {
         :translated(told) => "Interpreter: \"{english.write(told)}\""
         :not_a_sentence => "The interpreter can make nothing of that."
         :unavailable => "The interpreter can't help you just now."

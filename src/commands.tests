@@ -1,9 +1,63 @@
-// Checks the command `ask`.
+// Checks what each command does. The tests of `notes` are in notes.tests.
 import ./english
+import ./evidence { lessons_in }
 import ./game { Game }
-import ./helpers { after_skips, say, skip, text_of }
+import ./helpers { after_skips, rows_of, say, skip, text_of }
 import ./meaning { Statement, Verb }
 import ./puzzle { Mode }
+
+test "a blank line repeats the question, and costs nothing" {
+  var game = after_skips(each(0..3))
+  question = ["does \"situs tinomor tubil\"", "does \"tinomus sitor sulan\"", "The Queen whispers"]
+  expect say(edit game, each("", " \t")).contains(question[game.finished])
+  expect not game.has_slipped
+}
+
+test "hints go through every pair that the answer needs, at every question" (seed: Int) {
+  var game = Game(seed, each(Mode.all))
+  while not game.is_over() {
+    needed = lessons_in(game.answer()).size
+    var hints = List<Text>()
+    for _ in 0..=needed { hints.push(say(edit game, "hint")) }
+    expect Set.of(hints).size == needed and hints[needed] == hints[0]
+    _ = say(edit game, "skip")
+  }
+}
+
+test "hints give the verb, the roles, the subject and the object in turn, and then start again" {
+  var game = Game(1)
+  verb = (`whether the root is "love" or "hate"`, "7*")
+  for (difference, second) in [
+    verb,
+    ("who is the subject and who is the object", "4"),
+    (`the root for "cook"`, "2"),
+    (`the root for "poet"`, "2"),
+    verb,
+  ] {
+    rows = rows_of(game.respond("hint"))
+    expect rows[1] == "These differ only in {difference}:"
+    expect rows[2].starts_with("1 ") and rows[3].starts_with("{second} ")
+  }
+}
+
+test "skip gives the answer, help changes nothing, and quit ends the game" {
+  var game = Game(1)
+  expect say(edit game, "skip").contains("The cook hates the poet.")
+  expect ["notes TEXT", "notes 2 5"].all(form => say(edit game, "help").contains(form))
+  expect game.finished == 1 and not game.is_over()
+  expect say(edit game, "quit").contains("--seed 1")
+  expect game.is_over()
+}
+
+// Here "no-tes" means "does not admire".
+test "a reply that begins with the word notes isn't taken for the command" {
+  var game = after_skips(5, seed: 196538)
+  expect say(edit game, "notes").contains("Your notes.")
+  expect say(edit game, "notes nesut").contains("Your notes.")
+  expect say(edit game, "notes sirut nesev")
+    .contains("You said: \"The judge does not admire the tailor.\"")
+  expect say(edit game, "notes nesut sirev").contains("Well said.")
+}
 
 const nonsense = "The interpreter can make nothing of that."
 const refusal = "The interpreter can't help you just now."
