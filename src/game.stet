@@ -1,22 +1,20 @@
 // One game: it takes the player's lines, and returns pages to print.
 import printf
 import ./commands { Command, command_help, is_ask, is_command, is_just, read_command }
+import ./day
 import ./ending
 import ./english
 import ./evidence { lessons_in }
 import ./marks { Mark }
-import ./meaning { Statement, Topic }
+import ./meaning { Statement }
 import ./notes
 import ./page { Page }
-import ./puzzle { Audience, Mode, Puzzle }
+import ./puzzle { Audience, Mode, Puzzle, Question }
 import ./reading
 import ./reply
 import ./story
 import ./tidying
 import ./tongue
-
-// Each audience asks these in turn.
-type Question = remark | aside | reply
 
 pub type Game {
   seed: Int,
@@ -42,65 +40,16 @@ fn Game.question(self) -> Question { Question.all[@finished % Question.all.size]
 
 pub fn Game.is_over(self) -> Bool { @has_quit or @finished == @question_count() }
 
-// Returns the answer to the current question, or for a reply, one of them.
-pub fn Game.answer(self) -> Statement {
-  match @question() {
-    :remark => @audience().remark
-    :aside => @audience().aside
-    :reply => @audience().model_reply()
-  }
+pub fn Game.answer(self) -> Statement { @audience().answer_to(@question()) }
+
+// A day's first question comes after that day's opening.
+fn Game.put_question(self, edit page: Page) {
+  if @question() is :remark { day.open(edit page, @puzzle, @audience()) }
+  day.put_question(edit page, @puzzle, @audience(), @question())
 }
 
-fn possible_opinions(topic: Topic, has_negation: Bool) -> Text {
-  if not has_negation { return "\"{topic.kind}\" or \"{topic.rude}\"" }
-  "\"{topic.kind}\", \"{topic.rude}\", \"not {topic.kind}\" or \"not {topic.rude}\""
-}
-
-fn Game.open_audience(self, edit page: Page) {
-  audience = @audience()
-  scene = story.scene(audience.stage)
-  page.paragraph("=== Day {Int(audience.stage) + 1}: {scene.title} ===")
-  opinions = possible_opinions(audience.topic, audience.stage.has_negation())
-  page.paragraph(
-    "{scene.setting} When the interpreter says \"{audience.topic.kind}\", the truth may be {opinions}."
-  )
-
-  heard = List.filled_by(audience.examples.size, at => at).filter(at => at >= audience.first_new)
-  page.paragraph("The ambassador, as the interpreter tells it:")
-  page.examples(
-    @puzzle.tongue,
-    audience.examples,
-    heard.filter(at => audience.examples[at].speaker is :ambassador),
-  )
-  if audience.tally_for(audience.topic) is some(tally) {
-    page.tally(audience.examples, tally)
-    return
-  }
-
-  page.paragraph("His daughter (*), overheard:")
-  page.examples(
-    @puzzle.tongue,
-    audience.examples,
-    heard.filter(at => audience.examples[at].speaker is :child),
-  )
-}
-
-fn Game.ask(self, edit page: Page) {
-  sentence = @puzzle.tongue.speak(@answer())
-  match @question() {
-    :remark => {
-      page.paragraph("The ambassador turns to the Queen:")
-      page.row("\"{sentence}\"")
-      page.row("Interpreter: \"{english.write(@answer().flattered())}\"")
-      page.paragraph("What did he really say? Answer in English.")
-    }
-    :aside => {
-      page.paragraph("{story.scene(@audience().stage).excuse}, the ambassador mutters:")
-      page.row("\"{sentence}\"")
-      page.paragraph("What did he say? Give the whole sentence in English.")
-    }
-    :reply => page.paragraph(story.instructions(@audience().brief))
-  }
+fn Game.repeat_question(self, edit page: Page) {
+  day.repeat_question(edit page, @puzzle, @audience(), @question())
 }
 
 pub fn Game.opening(self) -> Page {
@@ -111,8 +60,7 @@ pub fn Game.opening(self) -> Page {
   for paragraph in story.opening(@puzzle.mode) { page.paragraph(paragraph) }
   page.paragraph("At any time you can type notes, hint, skip, help or quit.")
   page.paragraph(story.asking_rules)
-  @open_audience(edit page)
-  @ask(edit page)
+  @put_question(edit page)
   page
 }
 
@@ -128,8 +76,7 @@ fn Game.advance(edit self, edit page: Page, said: Statement) {
     return
   }
 
-  if @question() is :remark { @open_audience(edit page) }
-  @ask(edit page)
+  @put_question(edit page)
 }
 
 fn Game.accept(edit self, edit page: Page, said: Statement) {
@@ -140,15 +87,7 @@ fn Game.accept(edit self, edit page: Page, said: Statement) {
 fn Game.correct(edit self, edit page: Page, marked: [Mark]) {
   @has_slipped = true
   page.marks(@puzzle.tongue, @audience(), marked)
-  @ask_again(edit page)
-}
-
-fn Game.ask_again(self, edit page: Page) {
-  if @question() is :reply {
-    @ask(edit page)
-  } else {
-    page.paragraph("In English, what does \"{@puzzle.tongue.speak(@answer())}\" really mean?")
-  }
+  @repeat_question(edit page)
 }
 
 fn Game.explain_english(self, edit page: Page, problem: english.Unreadable) {
@@ -242,10 +181,10 @@ fn Game.ask_interpreter(self, sentence: Str) -> Interpretation {
 
 fn Game.obey(edit self, edit page: Page, command: Command) {
   match command {
-    :repeat => @ask_again(edit page)
+    :repeat => @repeat_question(edit page)
     :notes(search) => {
       notes.add(edit page, @puzzle, @audience(), search)
-      @ask_again(edit page)
+      @repeat_question(edit page)
     }
     :ask(sentence) => {
       page.paragraph(match @ask_interpreter(sentence) {
@@ -254,11 +193,11 @@ fn Game.obey(edit self, edit page: Page, command: Command) {
         :unavailable => "The interpreter can't help you just now."
       })
 
-      @ask_again(edit page)
+      @repeat_question(edit page)
     }
     :hint => {
       @show_hint(edit page)
-      @ask_again(edit page)
+      @repeat_question(edit page)
     }
     :skip => {
       page.paragraph("The daughter sighs, and spells it out for you:")
@@ -268,7 +207,7 @@ fn Game.obey(edit self, edit page: Page, command: Command) {
       page.paragraph("Type your answer. You may put hyphens between a word's parts. Or type:")
       for line in command_help { page.row(line) }
       if @is_hard() { page.paragraph(story.tally_rules) }
-      @ask_again(edit page)
+      @repeat_question(edit page)
     }
     :quit => {
       options = if @is_hard() { "--seed {@seed} --hard" } else { "--seed {@seed}" }

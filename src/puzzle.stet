@@ -44,8 +44,20 @@ pub data Audience {
 
 pub data Puzzle { mode: Mode, tongue: Tongue, audiences: List<Audience> }
 
+// Each audience asks these in turn.
+pub type Question = remark | aside | reply
+
 // Returns one of the replies that meet the brief.
 pub fn Audience.model_reply(self) -> Statement { @brief.on_topic(@topic) }
+
+// Returns the answer to the question, or for a reply, one of them.
+pub fn Audience.answer_to(self, question: Question) -> Statement {
+  match question {
+    :remark => @remark
+    :aside => @aside
+    :reply => @model_reply()
+  }
+}
 
 pub fn Audience.topics_so_far(self) -> List<Topic> { Topic.all[..=Int(@topic)] }
 
