@@ -10,7 +10,7 @@ test "a blank line repeats the question, and costs nothing" {
   var game = after_skips(each(0..3))
   question = ["does \"situs tinomor tubil\"", "does \"tinomus sitor sulan\"", "The Queen whispers"]
   expect say(edit game, each("", " \t")).contains(question[game.finished])
-  expect not game.has_slipped
+  expect not game.score.has_slipped
 }
 
 test "hints go through every pair that the answer needs, at every question" (seed: Int) {

@@ -56,19 +56,19 @@ fn add_grammar(edit page: Page, language: Tongue) {
   }
 }
 
-table title(unaided: Int) -> Str {
+table title(points: Int) -> Str {
   12     => "Royal Interpreter, with orders to be kind only when it's true"
   9..=11 => "Keeper of the Queen's Insults"
   5..=8  => "Under-Secretary for Plain Speaking"
   else   => "Assistant to the Ambassador's Daughter"
 }
 
-pub fn add(edit page: Page, puzzle: Puzzle, unaided: Int, question_count: Int) {
+pub fn add(edit page: Page, puzzle: Puzzle, points: Int, question_count: Int) {
   last = puzzle.audiences.last() else panic("a puzzle has audiences")
   add_confession(edit page, last.examples)
   add_grammar(edit page, puzzle.tongue)
   you = if puzzle.mode is :hard { "In the hard game, you" } else { "You" }
   page.paragraph(
-    "{you} got {unaided} of {question_count} at the first try, with no hint. The Queen names you {title(unaided)}."
+    "{you} got {points} of {question_count} at the first try, with no hint. The Queen names you {title(points)}."
   )
 }

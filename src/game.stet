@@ -12,6 +12,7 @@ import ./page { Page }
 import ./puzzle { Audience, Mode, Puzzle, Question }
 import ./reading
 import ./reply
+import ./score { Score }
 import ./story
 import ./tidying
 import ./tongue
@@ -19,10 +20,8 @@ import ./tongue
 pub type Game {
   seed: Int,
   pub readonly puzzle: Puzzle,
-  pub readonly finished: Size = 0,         // how many questions have been answered or skipped
-  hints: Size = 0,                         // how many have been given for the current question
-  pub readonly has_slipped: Bool = false,  // whether the current question has had a wrong answer
-  unaided: Size = 0,                       // how many were right at the first try, with no hint
+  pub readonly finished: Size = 0,  // how many questions have been answered or skipped
+  pub readonly score: Score = Score(),
   has_quit: Bool = false,
 }
 
@@ -69,10 +68,9 @@ fn Game.advance(edit self, edit page: Page, said: Statement) {
   page.row("{@puzzle.tongue.speak(said, "-")}  =  {english.write(said)}")
   if @question() is :reply { page.paragraph(story.scene(@audience().stage).outcome) }
   @finished += 1
-  @hints = 0
-  @has_slipped = false
+  @score.start_next_question()
   if @is_over() {
-    ending.add(edit page, @puzzle, @unaided, @question_count())
+    ending.add(edit page, @puzzle, @score.points, @question_count())
     return
   }
 
@@ -80,12 +78,12 @@ fn Game.advance(edit self, edit page: Page, said: Statement) {
 }
 
 fn Game.accept(edit self, edit page: Page, said: Statement) {
-  if @hints == 0 and not @has_slipped { @unaided += 1 }
+  @score.count_right_answer()
   @advance(edit page, said)
 }
 
 fn Game.correct(edit self, edit page: Page, marked: [Mark]) {
-  @has_slipped = true
+  @score.count_mistake()
   page.marks(@puzzle.tongue, @audience(), marked)
   @repeat_question(edit page)
 }
@@ -155,8 +153,8 @@ fn Game.check_reply(edit self, edit page: Page, line: Str) {
 // Each hint shows the next pair that the answer depends on, and after the last they start again.
 fn Game.show_hint(edit self, edit page: Page) {
   lessons = lessons_in(@answer())
-  page.pair(@puzzle.tongue, @audience(), lessons[@hints % lessons.size])
-  @hints += 1
+  page.pair(@puzzle.tongue, @audience(), lessons[@score.hints % lessons.size])
+  @score.count_hint()
 }
 
 fn Game.ask_interpreter(self, sentence: Str) -> Interpretation {
@@ -252,8 +250,8 @@ pub fn Game.respond(edit self, line: Str) -> Page {
   claim if @has_quit { is_just(line, "quit") }
 
   // Only a right answer scores, and no point is taken back.
-  claim @unaided == old @unaided
-    or (@unaided == old @unaided + 1 and (old self).is_answered_by(line))
+  claim @score.points == old @score.points
+    or (@score.points == old @score.points + 1 and (old self).is_answered_by(line))
 
   // When a reply is due, a line with no root in it changes nothing, apart from three commands.
   spec is_stray = old @finished % 3 == 2

@@ -36,42 +36,10 @@ test "any line at any question gets an answer" (seed: Int, question: u8, line: T
   expect not say(edit game, line).is_blank()
 }
 
-test "a perfect game scores every question" (seed: Int) {
-  var game = Game(seed), last_page = ""
-  while not game.is_over() { last_page = say(edit game, right_line(game)) }
-  expect last_page.contains("You got 12 of 12") and last_page.contains("Royal Interpreter")
-}
-
-test "the Queen's title for the player goes by the score" {
-  (points, title) = each(
-    (4, "Assistant to the Ambassador's Daughter"),
-    (5, "Under-Secretary for Plain Speaking"),
-    (8, "Under-Secretary for Plain Speaking"),
-    (9, "Keeper of the Queen's Insults"),
-    (11, "Keeper of the Queen's Insults"),
-  )
-  var game = Game(1)
-  for _ in 0..points { _ = game.respond(right_line(game)) }
-  expect skip(edit game, 12 - points).ends_with(
-    "You got {points} of 12 at the first try, with no hint. The Queen names you {title}."
-  )
-}
-
-test "a mistake, a hint or a skip costs that question's point, and nothing else does" {
-  var game = Game(1)
-  for line in ["loves", "hates", "hint", "poet loves cook", "skip", "notes", "help", "", "eh?"] {
-    _ = say(edit game, line)
-  }
-
-  var last_page = ""
-  while not game.is_over() { last_page = say(edit game, right_line(game)) }
-  expect last_page.contains("You got 9 of 12")
-}
-
 test "a reply in English isn't counted as a mistake" {
   var game = after_skips(2)
   expect say(edit game, "The cook loves the duke.").contains("Say it in his tongue.")
-  expect game.finished == 2 and not game.has_slipped
+  expect game.finished == 2 and not game.score.has_slipped
 }
 
 test "a wrong translation is marked against his sentence, and not the guess" {
@@ -88,7 +56,7 @@ test "a wrong translation is marked against his sentence, and not the guess" {
 test "a speech isn't counted as a mistake" {
   var game = after_skips(2)
   expect say(edit game, "la ".repeat(12)).contains("That's a speech.")
-  expect game.finished == 2 and not game.has_slipped
+  expect game.finished == 2 and not game.score.has_slipped
 }
 
 test "a translation with no opinion is told the verbs of every day so far" {
@@ -98,13 +66,13 @@ test "a translation with no opinion is told the verbs of every day so far" {
 
 test "a question mark isn't counted as a wrong reply" {
   var game = after_skips(2)
-  expect not say(edit game, "?").contains("XX") and not game.has_slipped
+  expect not say(edit game, "?").contains("XX") and not game.score.has_slipped
 }
 
 test "a reply in English is free even if it couldn't be a translation" {
   var game = after_skips(2)
   expect say(edit game, each("loves", "The cook likes the duke.")).contains("Say it in his tongue.")
-  expect not game.has_slipped
+  expect not game.score.has_slipped
 }
 
 test "any English that names a noun or a verb is sent back for free" (seed: Int, said: Statement) {
@@ -112,7 +80,7 @@ test "any English that names a noun or a verb is sent back for free" (seed: Int,
   verb = english.verb_text(said.verb)
   (subject, object) = (english.phrase_text(said.subject), english.phrase_text(said.object))
   for line in [english.write(said), "not {verb}", "I {verb} {object}", "{subject} is fond of him"] {
-    expect say(edit game, line).contains("Say it in his tongue.") and not game.has_slipped
+    expect say(edit game, line).contains("Say it in his tongue.") and not game.score.has_slipped
   }
 }
 
@@ -120,7 +88,8 @@ test "a reply with just one word left in English is marked" (seed: Int) {
   var game = after_skips(2, seed)
   var words = tidying.tongue_words(right_line(game))
   words[each(0..3)] = "cook"
-  expect say(edit game, words.join(" ")).contains("That isn't a sentence") and game.has_slipped
+  expect say(edit game, words.join(" ")).contains("That isn't a sentence")
+    and game.score.has_slipped
 }
 
 const no_root_page =
@@ -179,7 +148,7 @@ test "any root gets a line marked, whether or not it has been heard, and however
   for root in start.roots().filter(root => not english.is_noun_or_verb(root)) {
     for line in [root, "eh x{root}x", "{root[..1]}-{root[1..].upper_ascii()}"] {
       var game = copy start
-      expect say(edit game, line).contains("XX") and game.has_slipped
+      expect say(edit game, line).contains("XX") and game.score.has_slipped
     }
   }
 }

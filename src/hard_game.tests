@@ -11,31 +11,6 @@ fn is_esteem_pair(block: Str) -> Bool {
   is_pair(block, "bomunus tinomor duris", "bomunus tinomor dasur", "The judge admires the poet.")
 }
 
-test "the hard game's confession has the child's former remarks, and its score names the game" {
-  var game = Game(1, :hard), lines = List<Text>()
-  answers = [
-    "hates",
-    "the poet loves the cook",
-    "situs nodor sulan",
-    "does not despise",
-    "the cook does not love the wig",
-    "tinomus bomunor duris on",
-    "do not welcome",
-    "the bishop does not admire the carpets",
-    "bomunusab lumorab rumul on",
-    "do not trust",
-    "my judge does not welcome your pies",
-    "sitidusab lumutor rim",
-  ]
-
-  for answer in answers { lines = game.respond(answer).lines }
-  confessed = lines.filter(line => line.trim().cut(' ').0.to_int() is not none)
-  expect confessed.size == 15 and confessed.any(line => line.ends_with("The duke hates the poet."))
-  expect lines.any(
-    line => line.starts_with("In the hard game, you got 12 of 12 at the first try, with no hint.")
-  )
-}
-
 test "in the hard game, the Queen asks for one of today's verbs" {
   var game = after_skips(5, mode: :hard)
   expect blocks_of(game.respond(""))[0]

@@ -83,7 +83,7 @@ test "a comma needs no space after it" {
 test "a comma inside a word splits it, as a space would" {
   var game = after_skips(2)
   marked = say(edit game, "sit,us nodor sulan")
-  expect marked.contains("XX") and game.has_slipped
+  expect marked.contains("XX") and game.score.has_slipped
   expect marked == say(edit game, "sit us nodor sulan")
 }
 
