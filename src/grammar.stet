@@ -87,6 +87,17 @@ pub fn Grammar.slot_words(self, statement: Statement, slot: Slot) -> List<Word> 
   }
 }
 
+// Returns the slot's parts in order, however they're divided into words.
+pub fn Grammar.slot_parts(self, statement: Statement, slot: Slot) -> List<Part> {
+  @slot_words(statement, slot).flatten()
+}
+
+// Returns the word that has the slot's root, with any negation that's joined to it.
+pub fn Grammar.root_word(self, statement: Statement, slot: Slot) -> Word {
+  @slot_words(statement, slot).first_where(word => word.any(part => part.is_root()))
+    else panic("each slot has a root")
+}
+
 pub fn Grammar.words(self, statement: Statement) -> List<Word> {
   [first, second, third] = @word_order.slots
   @slot_words(statement, first) + @slot_words(statement, second) + @slot_words(statement, third)

@@ -1,13 +1,9 @@
 // Marks the player's translation of a remark against each part of that remark.
 import ./evidence { Example, Lesson }
-import ./grammar { Grammar, Part, Slot }
+import ./grammar { Slot }
 import ./marks { Mark, Verdict, are_alternatives, lesson_for_extra, lesson_of }
 import ./meaning { Statement }
 import ./tongue { Tongue }
-
-fn parts_in(grammar: Grammar, statement: Statement, slot: Slot) -> List<Part> {
-  grammar.slot_words(statement, slot).flat_map(word => word)
-}
 
 fn root_lesson(statement: Statement, slot: Slot) -> Lesson {
   match slot {
@@ -34,8 +30,8 @@ pub fn mark(
 
   var marked = List<Mark>()
   for slot in language.grammar.word_order.slots {
-    said = parts_in(language.grammar, truth, slot)
-    guessed = parts_in(language.grammar, aligned, slot)
+    said = language.grammar.slot_parts(truth, slot)
+    guessed = language.grammar.slot_parts(aligned, slot)
     for part in said {
       is_right = guessed.has(part) and not (is_swapped and part is :role(_))
       verdict: Verdict = if is_right { :right(part) } else { :mistake(:misread, lesson_of(part)) }

@@ -41,24 +41,15 @@ fn text_of(word: [Piece]) -> Text { word.map(piece => piece.text).join("") }
 
 fn has_part(pieces: [Piece], part: Part) -> Bool { pieces.any(piece => piece.part == part) }
 
+// Returns the slot's root and endings. Negation is left out, since it may turn up in any word.
 fn Comparison.wanted(self, slot: Slot) -> List<Part> {
-  @language.grammar.slot_words(@target, slot)
-    .flat_map(word => word)
-    .filter(part => not part.is_negation())
+  @language.grammar.slot_parts(@target, slot).filter(part => not part.is_negation())
 }
 
-// The word that has the slot's root, with any negation that's joined to it.
-fn root_word(language: Tongue, target: Statement, slot: Slot) -> Word {
-  language.grammar.slot_words(target, slot).first_where(word => word.any(part => part.is_root()))
-    else panic("each slot has a root")
-}
-
-fn Comparison.wanted_word(self, slot: Slot) -> Word { root_word(@language, @target, slot) }
+fn Comparison.wanted_word(self, slot: Slot) -> Word { @language.grammar.root_word(@target, slot) }
 
 fn Comparison.wanted_markers(self) -> List<Part> {
-  @language.grammar.slot_words(@target, :verb)
-    .flat_map(word => word)
-    .filter(part => part.is_negation())
+  @language.grammar.slot_parts(@target, :verb).filter(part => part.is_negation())
 }
 
 fn Comparison.is_in_order(self, casting: Casting) -> Bool {
@@ -292,7 +283,7 @@ fn topics_near(language: Tongue, audience: Audience, typed: Str) -> List<Topic> 
     .filter(topic => audience.brief.allows(topic) and teaches(audience.examples, :topic(topic)))
     .map(topic => audience.brief.on_topic(topic))
   var near = heard.filter(
-    target => is_slip_for(typed, language.write_word(root_word(language, target, :verb)))
+    target => is_slip_for(typed, language.write_word(language.grammar.root_word(target, :verb)))
   )
 
   // Failing that, its negation may also have been left off, or joined on where it doesn't belong.
