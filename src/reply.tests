@@ -1,5 +1,9 @@
-import ./marks { Fault, lessons_to_review }
+import ./evidence { Lesson, teaches }
+import ./grammar { Part, Word }
+import ./marks { Fault, lesson_of, lessons_to_review }
+import ./meaning { Topic }
 import ./puzzle { Stage }
+import ./slips { misspellings, slips_of }
 import ./tidying
 
 // One audience of one puzzle.
@@ -417,17 +421,6 @@ test "a misspelling isn't blamed on other parts" {
     == misspelled.map(part => (Fault.wrong(part), lesson_of(part)))
 }
 
-// Returns the spelling with each letter in turn left out, or changed to this one.
-fn misspellings(spelling: Str, letter: Char) -> List<Text> {
-  var found = List<Text>()
-  for at in 0..spelling.size {
-    found.push("{spelling[..at]}{spelling[at + 1..]}")
-    found.push("{spelling[..at]}{letter}{spelling[at + 1..]}")
-  }
-
-  found
-}
-
 fn Setting.right_spellings(self) -> List<List<Text>> {
   @right_words().map(word => word.map(part => "{@language.spelling(part)}"))
 }
@@ -522,34 +515,6 @@ test "if the day's verb is asked for, another verb and a missing part are both m
     }
   }
 }
-
-// Returns the word with this letter added or changed to, with one dropped, or with two swapped.
-fn slips_of(word: Str, letter: Char) -> List<Text> {
-  var found = misspellings(word, letter)
-  for at in 0..=word.size { found.push("{word[..at]}{letter}{word[at..]}") }
-  for at in 1..word.size {
-    found.push("{word[..at - 1]}{word[at..=at]}{word[at - 1..at]}{word[at + 1..]}")
-  }
-
-  found
-}
-
-type ShortWord = List<Letter> where it.size <= 5
-type Letter = a | b | c
-
-test "a slip is one letter added, dropped or changed, or two neighbors swapped, and nothing else" (
-  typed: ShortWord,
-  meant: ShortWord,
-) {
-  (one, other) =
-    (typed.map(letter => letter.name).join(""), meant.map(letter => letter.name).join(""))
-  slips = "abc".char_list().flat_map(letter => slips_of(other, letter))
-  for text in [one] + slips {
-    expect is_slip_for(text, other) == (text != other and slips.has(text))
-  }
-}
-
-expect is_slip_for("sul\u{e9}n", "sulan")
 
 fn Setting.right_texts(self, topic: Topic) -> List<Text> {
   tidying.tongue_words(@language.speak(@audience.brief.on_topic(topic)))
