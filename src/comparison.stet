@@ -2,7 +2,7 @@
 // typed word was meant for each slot, and then goes through each word's pieces.
 import ./evidence { Example, Lesson }
 import ./grammar { Part, Slot, Word }
-import ./marks { Mark, are_alternatives, lesson_for_extra, lesson_of }
+import ./marks { Mark, Verdict, are_alternatives, lesson_for_extra, lesson_of }
 import ./meaning { Statement }
 import ./tongue { Piece, Tongue }
 
@@ -123,6 +123,40 @@ fn Comparison.has_in_place(self, marker: Part, casting: Casting) -> Bool {
   false
 }
 
+// Returns the verdict on a marker of negation, or none if it's extra. One may turn up in any word,
+// so `markers` has those that are still to be found in the whole reply.
+fn Comparison.negation_verdict(
+  self,
+  word_at: Size,
+  piece_at: Size,
+  casting: Casting,
+  edit markers: List<Part>,
+) -> Verdict? {
+  marker = try @words[word_at][piece_at].part
+  is_placed = @is_in_place(word_at, piece_at, casting)
+
+  // Where it was typed twice, the one that's in the wrong place is the extra one.
+  if not is_placed and @has_in_place(marker, casting) { return none }
+  _ = markers.remove(try markers.find(marker))
+  if is_placed or casting.verb is none {
+    :right(marker)
+  } else {
+    :mistake(:misplaced_negation, :negation)
+  }
+}
+
+// Keeps track of one typed word's root and endings, as its pieces are marked.
+type Checklist {
+  wanted: Word,            // what the word should be
+  missing: List<Part>,     // what it lacks, and no wrong piece has been taken for yet
+  found: List<Part> = [],  // what has been marked right, in the order that it was typed
+}
+
+fn Checklist.new(word: [Piece], take wanted: Word) -> Checklist {
+  missing = wanted.filter(part => not part.is_negation() and not has_part(word, part))
+  Checklist { wanted, missing }
+}
+
 // Says whether the piece comes again in its word, after a part that it has to follow.
 fn is_early_copy(word: [Piece], at: Size, wanted: [Part]) -> Bool {
   part = word[at].part else return false
@@ -134,19 +168,51 @@ fn is_early_copy(word: [Piece], at: Size, wanted: [Part]) -> Bool {
   )
 }
 
-// Takes from `missing` the part that a wrong piece was probably meant to be.
-fn take_intended(edit missing: List<Part>, piece: Piece) -> Part? {
-  at = try missing.find_where(wanted => if piece.part is some(part) {
-    are_alternatives(part, wanted)
+// Returns the verdict on any piece but a negation, or none if it's extra.
+fn Checklist.verdict(edit self, word: [Piece], at: Size) -> Verdict? {
+  if is_early_copy(word, at, @wanted) { return none }
+  typed = word[at].part
+  if typed is some(part) and @wanted.has(part) and not @found.has(part) {
+    @found.push(part)
+    return :right(part)
+  }
+
+  // It was probably meant for a missing part of its own kind, and nonsense for any missing part.
+  place = try @missing.find_where(lacking => if typed is some(part) {
+    are_alternatives(part, lacking)
   } else {
     true
   })
 
-  missing.remove(at)
+  intended = @missing.remove(place)
+  :mistake(:wrong(intended), lesson_of(intended))
 }
 
 fn missing_mark(part: Part) -> Mark {
   Mark { text: "", verdict: :mistake(:missing(part), lesson_of(part)) }
+}
+
+// Returns the lesson whose pair shows these parts of a noun in their order.
+fn order_lesson(parts: [Part]) -> Lesson {
+  match (parts.has(:plural), parts.first_where(part => part is :owner(_))) {
+    (true, some(_)) => :ending_order
+    (true, none) => :plural
+    (false, some(owner)) => lesson_of(owner)
+    (false, none) => :roles
+  }
+}
+
+// Returns the marks that follow those of the word's pieces: for what it lacks, and for its order.
+fn Checklist.closing_marks(self, word: [Piece]) -> List<Mark> {
+  var marked = @missing.map(missing_mark)
+  if @found != @wanted.filter(part => @found.has(part)) {
+    marked.push(Mark {
+      text: text_of(word),
+      verdict: :mistake(:ending_order, order_lesson(@found)),
+    })
+  }
+
+  marked
 }
 
 // Returns the lesson that shows how a word in this slot, or one in no slot, ought to look.
@@ -159,7 +225,10 @@ fn Comparison.word_lesson(self, slot: Slot?) -> Lesson {
   }
 }
 
-// Marks one typed word. Negation may turn up in any word, so `markers` has those still to be found.
+fn Comparison.extra_verdict(self, piece: Piece, slot: Slot?) -> Verdict {
+  :mistake(:extra, lesson_for_extra(piece.part, @word_lesson(slot), @examples))
+}
+
 fn Comparison.mark_word(
   self,
   word_at: Size,
@@ -168,58 +237,19 @@ fn Comparison.mark_word(
 ) -> List<Mark> {
   word = @words[word_at]
   slot = Slot.all.first_where(slot => casting.word_for(slot) == word_at)
-  wanted: List<Part> = if slot is some(filled) { @wanted(filled) } else { [] }
-  var missing = wanted.filter(part => not has_part(word, part))
-  var found = List<Part>(), marked = List<Mark>()
+  wanted: Word = if slot is some(filled) { @wanted_word(filled) } else { [] }
+  var checklist = Checklist(word, wanted), marked = List<Mark>()
   for piece_at, piece in word {
-    is_placed = is_negation(piece) and @is_in_place(word_at, piece_at, casting)
-
-    // Where a part was typed twice, the one that's in the wrong place is the extra one.
-    has_better_copy = if piece.part is some(part) and part.is_negation() {
-      not is_placed and @has_in_place(part, casting)
+    verdict = if is_negation(piece) {
+      @negation_verdict(word_at, piece_at, casting, edit markers)
     } else {
-      slot is some(filled) and is_early_copy(word, piece_at, @wanted_word(filled))
+      checklist.verdict(word, piece_at)
     }
 
-    extra: marks.Verdict =
-      :mistake(:extra, lesson_for_extra(piece.part, @word_lesson(slot), @examples))
-    verdict: marks.Verdict = if has_better_copy {
-      extra
-    } else if piece.part is some(part) and markers.find(part) is some(at) {
-      _ = markers.remove(at)
-      if is_placed or casting.verb is none {
-        :right(part)
-      } else {
-        :mistake(:misplaced_negation, :negation)
-      }
-    } else if piece.part is some(part) and wanted.has(part) and not found.has(part) {
-      found.push(part)
-      :right(part)
-    } else if take_intended(edit missing, piece) is some(intended) {
-      :mistake(:wrong(intended), lesson_of(intended))
-    } else {
-      extra
-    }
-
-    marked.push(Mark { text: piece.text, verdict })
+    marked.push(Mark { text: piece.text, verdict: verdict else @extra_verdict(piece, slot) })
   }
 
-  marked.append(missing.map(missing_mark))
-  if found != wanted.filter(part => found.has(part)) {
-    marked.push(Mark { text: text_of(word), verdict: :mistake(:ending_order, order_lesson(found)) })
-  }
-
-  marked
-}
-
-// Returns the lesson whose pair shows these parts of a noun in their order.
-fn order_lesson(parts: [Part]) -> Lesson {
-  match (parts.has(:plural), parts.first_where(part => part is :owner(_))) {
-    (true, some(_)) => :ending_order
-    (true, none) => :plural
-    (false, some(owner)) => lesson_of(owner)
-    (false, none) => :roles
-  }
+  marked + checklist.closing_marks(word)
 }
 
 fn Comparison.mark_as(self, casting: Casting) -> List<Mark> {
