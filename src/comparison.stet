@@ -280,7 +280,7 @@ pub fn Comparison.mark(self) -> List<Mark> {
   Comparison { ..self, words }.mark_as(casting)
 }
 
-// Returns the word that stands for the verb, unless it's all parts, and so a choice of those.
+// Returns the text of the word that stands for the verb, unless there's none or it's all parts.
 pub fn Comparison.misspelled_verb(self) -> Text? {
   word = @words[try @best_casting().verb]
   if word.any(piece => piece.part is none) { text_of(word) } else { none }

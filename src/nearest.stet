@@ -3,9 +3,69 @@
 import ./comparison { Comparison, Typed }
 import ./evidence { teaches }
 import ./marks { Mark }
-import ./meaning { Topic }
+import ./meaning { Statement, Topic }
 import ./puzzle { Audience }
 import ./tongue { Tongue }
+
+// Marks the words against each verb on the shortlist, and returns the marks with the fewest
+// mistakes. In a tie, the verb that's listed first wins. A verb is passed over if one of its
+// mistakes would have no pair yet.
+pub fn fairest_marks(language: Tongue, audience: Audience, words: [Typed]) -> List<Mark> {
+  examples = audience.examples
+  markings = shortlist(language, audience, words)
+    .map(topic => Comparison { language, words, target: audience.brief.on_topic(topic), examples })
+    .map(comparison => comparison.mark())
+    .filter(marked => marks.lessons_to_review(marked).all(lesson => teaches(examples, lesson)))
+  markings.min_by(marked => marks.mistakes_in(marked).size)
+    else panic("a reply with a heard verb has a pair for each of its parts")
+}
+
+// Returns the topics of the verbs that the player may have meant. They're the first of these groups
+// that has a verb which the Queen allows:
+// 1. The heard verbs that are one slip from the misspelled one, latest first.
+// 2. Those that would be, but for a negation that was left off or wrongly joined on.
+// 3. The verbs that were typed, in that order, and then the day's own.
+fn shortlist(language: Tongue, audience: Audience, words: [Typed]) -> List<Topic> {
+  model = Comparison {
+    language,
+    words,
+    target: audience.model_reply(),
+    examples: audience.examples,
+  }
+
+  typo = model.misspelled_verb()
+  heard = audience.topics_so_far().reversed()
+  groups = [
+    heard.filter(
+      topic => typo is some(text) and is_near_word(language, text, audience.brief.on_topic(topic))
+    ),
+    heard.filter(
+      topic => typo is some(text) and is_near_root(language, text, audience.brief.on_topic(topic))
+    ),
+    Set.of(typed_topics(words) + [audience.topic]).keys(),
+  ]
+
+  allowed = groups.map(group => group.filter(topic => audience.brief.allows(topic)))
+  allowed.first_where(group => not group.is_empty()) else panic("the day's verb is always allowed")
+}
+
+fn typed_topics(words: [Typed]) -> List<Topic> {
+  words.flatten()
+    .filter_map(piece => if piece.part is some(:verb(verb)) { verb.topic } else { none })
+}
+
+// Says whether the typo is one slip from the target's verb, with any negation that's joined to it.
+fn is_near_word(language: Tongue, typo: Str, target: Statement) -> Bool {
+  is_slip_for(typo, language.write_word(language.grammar.root_word(target, :verb)))
+}
+
+// Says whether it's one slip from that verb's bare root, as it is or once any negation is taken
+// off.
+fn is_near_root(language: Tongue, typo: Str, target: Statement) -> Bool {
+  root = language.spelling(:verb(target.verb))
+  stem = typo.trim_prefix(language.spelling(:not_before)).trim_suffix(language.spelling(:not_after))
+  is_slip_for(typo, root) or is_slip_for(stem, root)
+}
 
 // A slip is a letter that's added, dropped or changed, or two neighbors that are swapped.
 fn is_slip_for(typed: Str, meant: Str) -> Bool {
@@ -19,62 +79,4 @@ fn is_slip_for(typed: Str, meant: Str) -> Bool {
     and got[1] == wanted[0]
     and got[2..] == wanted[2..]
   got[1..] == wanted or got == wanted[1..] or got[1..] == wanted[1..] or is_swap
-}
-
-// Returns the topics of the heard verbs that would do, and that are one slip from the typed one.
-fn topics_near(language: Tongue, audience: Audience, typed: Str) -> List<Topic> {
-  heard = Topic.all.reversed()
-    .filter(topic => audience.brief.allows(topic) and teaches(audience.examples, :topic(topic)))
-    .map(topic => audience.brief.on_topic(topic))
-  var near = heard.filter(
-    target => is_slip_for(typed, language.write_word(language.grammar.root_word(target, :verb)))
-  )
-
-  // Failing that, its negation may also have been left off, or joined on where it doesn't belong.
-  if near.is_empty() {
-    stem =
-      typed.trim_prefix(language.spelling(:not_before)).trim_suffix(language.spelling(:not_after))
-    near = heard.filter(target => {
-      root = language.spelling(:verb(target.verb))
-      is_slip_for(typed, root) or is_slip_for(stem, root)
-    })
-  }
-
-  near.map(target => target.verb.topic)
-}
-
-// Returns the topics of the verbs that the player may have meant.
-fn topics_tried(language: Tongue, audience: Audience, words: [Typed]) -> List<Topic> {
-  model = Comparison {
-    language,
-    words,
-    target: audience.model_reply(),
-    examples: audience.examples,
-  }
-
-  if model.misspelled_verb() is some(typed) {
-    near = topics_near(language, audience, typed)
-    if not near.is_empty() { return near }
-  }
-
-  var topics = List<Topic>()
-  for piece in words.flat_map(word => word) {
-    if piece.part is some(:verb(verb)) { topics.push_unique(verb.topic) }
-  }
-
-  topics.push_unique(audience.topic)
-  topics
-}
-
-// Marks the words against the right reply that's nearest to them. That may have any verb that the
-// player tried, so long as the brief allows it and there's a pair for each mistake.
-pub fn fairest_marks(language: Tongue, audience: Audience, words: [Typed]) -> List<Mark> {
-  examples = audience.examples
-  markings = topics_tried(language, audience, words)
-    .filter(topic => audience.brief.allows(topic))
-    .map(topic => audience.brief.on_topic(topic))
-    .map(target => Comparison { language, words, target, examples }.mark())
-    .filter(marked => marks.lessons_to_review(marked).all(lesson => teaches(examples, lesson)))
-  markings.min_by(marked => marks.mistakes_in(marked).size)
-    else panic("a reply with a heard verb has a pair for each of its parts")
 }
