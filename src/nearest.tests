@@ -1,4 +1,11 @@
+import ./evidence { Lesson }
+import ./grammar { Part }
+import ./marks { Fault, lesson_of }
+import ./puzzle { Stage }
+import ./reply { Judgment, judge }
+import ./setting { Setting, mistakes, setting_of }
 import ./slips { slips_of }
+import ./tidying
 
 type ShortWord = List<Letter> where it.size <= 5
 type Letter = a | b | c
@@ -16,3 +23,131 @@ test "a slip is one letter added, dropped or changed, or two neighbors swapped, 
 }
 
 expect is_slip_for("sul\u{e9}n", "sulan")
+
+fn Setting.right_texts(self, topic: Topic) -> List<Text> {
+  tidying.tongue_words(@language.speak(@audience.brief.on_topic(topic)))
+}
+
+// Says whether the words are the right reply on this topic, but for one slip in one of them.
+fn Setting.is_one_slip_from(self, topic: Topic, texts: [Text]) -> Bool {
+  right = @right_texts(topic)
+  [at] = List.filled_by(right.size, at => at).filter(at => texts[at] != right[at]) else return false
+  texts[at].char_list().any(letter => slips_of(right[at], letter).has(texts[at]))
+}
+
+// Judges the line as if no other verb would do.
+fn Setting.judge_against(self, topic: Topic, line: Str) -> Judgment {
+  var audience = copy @audience
+  audience.topic = topic
+  audience.brief.topic = topic
+  judge(@language, audience, line)
+}
+
+test "any slip in a heard verb or its negation is marked against a verb that's so near" (
+  seed: Int,
+  stage: Stage,
+  day: u8,
+  letter: u8,
+) {
+  setting = setting_of(seed, stage)
+  heard = Topic.all[..=Int(stage)]
+  topic = heard[Int(day) % heard.size]
+  for at, word in setting.language.grammar.words(setting.audience.brief.on_topic(topic)) {
+    if word[0] is :noun(_) { continue }
+    var texts = setting.right_texts(topic)
+    for typo in slips_of(texts[at], Char('a' + letter % 26)) {
+      if setting.is_made_of_parts(typo) { continue }
+      texts[at] = typo
+      line = texts.join(" ")
+      judgment = judge(setting.language, setting.audience, line)
+      near = heard.filter(other => setting.is_one_slip_from(other, texts))
+      expect near.any(other => judgment == setting.judge_against(other, line))
+    }
+  }
+}
+
+// With seed 1, "bud" means "trust", which isn't heard until the treaty.
+test "a slip in a verb that hasn't been heard, or is of the other tone, gets the day's verb" {
+  wanted = Part.verb(meaning.Verb { topic: :esteem, is_kind: true })
+  expect setting_of(1, :banquet).mistakes_in_line("tinomus bomunor {each("bux", "tubel")} on")
+    == [(:wrong(wanted), :topic(:esteem))]
+}
+
+// The right replies are "tinomus bomunor sulan on" and, with seed 3, "nusulad bukus duleb".
+test "a slip in an earlier verb is still marked against it when something else is wrong too" {
+  (seed, line) = each(
+    (1, "tinomus bomunor sulen"),
+    (1, "tinomus bomunor sulenon"),
+    (1, "tinomor bomunor sulen on"),
+    (1, "sulen on tinomus bomunor"),
+    (1, "tinomus duros sulen on"),
+    (3, "sulod bukus duleb"),
+    (3, "nu sulod bukus duleb"),
+  )
+  setting = setting_of(seed, :banquet)
+  expect judge(setting.language, setting.audience, line) == setting.judge_against(:affection, line)
+}
+
+// "Duris" means "admire", which isn't heard until the banquet, and "dasur" means "despise".
+test "a verb that would be accepted isn't blamed" {
+  (stage, line, mistake) = each(
+    (Stage.gate, "sitor nodor duris", (Fault.wrong(:role(:subject)), Lesson.roles)),
+    (Stage.banquet, "tinomus bomunor dasur sulan on", (Fault.extra, Lesson.negation)),
+  )
+  expect setting_of(1, stage).mistakes_in_line(line) == [mistake]
+}
+
+test "a slip gets the same marks whichever verb the player chose" (
+  seed: Int,
+  stage: Stage,
+  topic: Topic,
+) {
+  setting = setting_of(seed, stage)
+  right = setting.language.grammar.words(setting.audience.brief.on_topic(topic))
+  for at, word in right {
+    for place, part in word {
+      if part is :verb(_) { continue }
+      var words = copy right
+      _ = words[at].remove(place)
+      expect mistakes(setting.judge_words(words)) == [(:missing(part), lesson_of(part))]
+    }
+  }
+}
+
+fn strict_setting(seed: Int, stage: Stage) -> Setting {
+  var setting = setting_of(seed, stage)
+  setting.audience.brief.topic = setting.audience.topic
+  setting
+}
+
+test "if the day's verb is asked for, any other is one mistake" (seed: Int, stage: Stage) {
+  setting = strict_setting(seed, stage)
+  right = setting.audience.model_reply()
+  expect setting.judge_words(setting.right_words()) == :accepted(right)
+  for verb in meaning.all_verbs().filter(verb => verb != right.verb) {
+    expect setting.mistakes_in(Statement { ..right, verb })
+      == [(:wrong(:verb(right.verb)), :topic(setting.audience.topic))]
+  }
+}
+
+test "if the day's verb is asked for, another verb and a missing part are both marked" (
+  seed: Int,
+  stage: Stage,
+  topic: Topic,
+) {
+  setting = strict_setting(seed, stage)
+  if topic == setting.audience.topic { return }
+  wanted = Part.verb(setting.audience.model_reply().verb)
+  said = setting.language.grammar.words(setting.audience.brief.on_topic(topic))
+  for at, word in said {
+    for place, part in word {
+      if part is :verb(_) { continue }
+      var words = copy said
+      _ = words[at].remove(place)
+      found = mistakes(setting.judge_words(words))
+      expect found.size == 2
+      expect found.has((:wrong(wanted), lesson_of(wanted)))
+      expect found.has((:missing(part), lesson_of(part)))
+    }
+  }
+}

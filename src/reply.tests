@@ -1,38 +1,9 @@
-import ./evidence { Lesson, teaches }
+import ./evidence { teaches }
 import ./grammar { Part, Word }
-import ./marks { Fault, lesson_of, lessons_to_review }
+import ./marks { lessons_to_review }
 import ./meaning { Topic }
 import ./puzzle { Stage }
-import ./slips { misspellings, slips_of }
-import ./tidying
-
-// One audience of one puzzle.
-data Setting { language: Tongue, audience: Audience }
-
-fn setting_of(seed: Int, stage: Stage) -> Setting {
-  made = puzzle.generate(seed)
-  Setting { language: made.tongue, audience: made.audiences[Int(stage)] }
-}
-
-fn Setting.right_words(self) -> List<Word> { @language.grammar.words(@audience.model_reply()) }
-
-fn Setting.judge_words(self, words: [Word]) -> Judgment {
-  line = words.map(word => word.map(part => @language.spelling(part)).join("")).join(" ")
-  judge(@language, @audience, line)
-}
-
-fn mistakes(judgment: Judgment) -> List<(Fault, Lesson)> {
-  :rejected(_, marked) = judgment else panic("it should have been rejected")
-  marks.mistakes_in(marked)
-}
-
-fn Setting.mistakes_in_line(self, line: Str) -> List<(Fault, Lesson)> {
-  mistakes(judge(@language, @audience, line))
-}
-
-fn Setting.mistakes_in(self, statement: Statement) -> List<(Fault, Lesson)> {
-  @mistakes_in_line(@language.speak(statement))
-}
+import ./setting { Setting, is_about_space, setting_of }
 
 test "any verb in the right tone is accepted" (seed: Int, stage: Stage, topic: Topic) {
   setting = setting_of(seed, stage)
@@ -53,139 +24,21 @@ test "the opposite verb is one mistake, and the player learns what was said" (
     and meaning == said
 }
 
-test "another noun is one mistake" (
-  seed: Int,
-  stage: Stage,
-  role: meaning.Role,
-  noun: meaning.Noun,
-) {
-  setting = setting_of(seed, stage)
-  right = setting.audience.model_reply()
-  wanted = right.phrase(role)
-  if noun == wanted.noun { return }
-  said = right.with_phrase(role, meaning.Phrase { ..wanted, noun })
-  expect setting.mistakes_in(said) == [(:wrong(:noun(wanted.noun)), :noun(wanted.noun))]
-}
-
-test "swapping the nouns is a mistake about roles" (seed: Int, stage: Stage) {
-  setting = setting_of(seed, stage)
-  right = setting.audience.model_reply()
-  found = setting.mistakes_in(Statement { ..right, subject: right.object, object: right.subject })
-  expect found.size == 3 and found.all(((_, lesson)) => lesson is :roles)
-}
-
-test "a part that's left out is one mistake" (
-  seed: Int,
-  stage: Stage,
-  word_choice: u8,
-  part_choice: u8,
-) {
-  setting = setting_of(seed, stage)
-  var words = setting.right_words()
-  edit word = words[Int(word_choice) % words.size]
-  part = word.remove(Int(part_choice) % word.size)
-
-  expect mistakes(setting.judge_words(words)) == [(:missing(part), lesson_of(part))]
-}
-
-test "negation that isn't wanted points to its pair, once there is one" (seed: Int) {
-  stage = each(Stage.gate, Stage.treaty)
-  setting = setting_of(seed, stage)
-  found = setting.mistakes_in(Statement { ..setting.audience.model_reply(), is_negated: true })
-  expect found.all(
-    ((fault, lesson)) => fault is :extra and (lesson is :negation) == (stage is :treaty)
-  )
-}
-
-test "negation in the wrong place is marked as that" (seed: Int) {
-  setting = setting_of(seed, :banquet)
-  var words = setting.right_words()
-  if words.size == 3 {
-    words = words.flat_map(word => if word.any(part => part is :verb(_)) {
-      word.map(part => copy [part][..])
-    } else {
-      [word]
-    })
-  } else {
-    at = words.find_where(word => not word.any(part => part is :noun(_)))
-      else panic("there's a verb")
-    next = words.remove(at + 1)
-    words[at].append(next)
-  }
-
-  expect mistakes(setting.judge_words(words))
-    .all(mistake => mistake == (:misplaced_negation, :negation))
-}
-
-test "words or endings out of order are one mistake" (seed: Int) {
-  setting = setting_of(seed, :treaty)
-  expect mistakes(setting.judge_words(setting.right_words().reversed())) == [(:word_order, :roles)]
-  var words = setting.right_words()
-  edit longest = words.first_where(word => word.size == 4) else panic("a noun has every ending")
-  longest.swap(1, 2)
-  expect mistakes(setting.judge_words(words)) == [(:ending_order, :ending_order)]
-}
-
-test "a misspelled root is one mistake" (seed: Int, stage: Stage) {
-  setting = setting_of(seed, stage)
-  right = setting.audience.model_reply()
-  root = Part.noun(right.object.noun)
-  spelling = setting.language.spelling(root)
-  line = setting.language.speak(right, "-")
-    .split(' ')
-    .map(word => if word.starts_with("{spelling}-") {
-      "xyx{word[spelling.size..]}"
-    } else {
-      "{word}"
-    })
-    .join(" ")
-  expect mistakes(judge(setting.language, setting.audience, line))
-    == [(:wrong(root), lesson_of(root))]
+test "a speech is too long to mark" {
+  setting = setting_of(1, :gate)
+  expect judge(setting.language, setting.audience, "la ".repeat(11)) is :rejected(_, _)
+  expect judge(setting.language, setting.audience, "la ".repeat(12)) is :far_too_long
+  expect judge(setting.language, setting.audience, "us".repeat(50)) is :rejected(_, _)
+  expect judge(setting.language, setting.audience, "us".repeat(51)) is :far_too_long
 }
 
 type Slip = insert(Part) | remove | new_word(Part) | join | move_to_end
-
-fn is_about_space(mark: Mark) -> Bool { mark.verdict is :wrong_space(_) }
 
 fn Setting.expect_help(self, judgment: Judgment) {
   :rejected(_, marked) = judgment else return
   lessons = lessons_to_review(marked)
   expect not lessons.is_empty() or marked.any(is_about_space)
   expect lessons.all(lesson => teaches(@audience.examples, lesson))
-}
-
-// Each typed piece is marked, in order, and what the mark says of it is so.
-fn Setting.expect_true_marks(self, words: [Word]) {
-  :rejected(_, marked) = @judge_words(words) else return
-  typed = words.flatten()
-  about_parts = marked.filter(
-    mark => mark.verdict is not :mistake(:missing(_) | :ending_order | :word_order, _)
-      | :wrong_space(_)
-  )
-  expect about_parts.size == typed.size
-  for at, part in typed {
-    expect about_parts[at].text == @language.spelling(part)
-    expect match about_parts[at].verdict {
-      :right(named) => named == part
-      :mistake(:wrong(wanted), lesson) => wanted != part and lesson == lesson_of(wanted)
-      :mistake(:misplaced_negation, lesson) => part.is_negation() and lesson is :negation
-      :mistake(fault, _) => fault is :extra
-      :wrong_space(_) => false
-    }
-  }
-
-  // All the parts that the marks approve of or ask for belong to one right reply.
-  approved = marked.filter_map(mark => match mark.verdict {
-    :right(part) | :mistake(:wrong(part) | :missing(part), _) => part
-    else => none
-  })
-
-  expect Topic.all.any(topic => {
-    right = @language.grammar.words(@audience.brief.on_topic(topic)).flatten()
-    approved.all(
-      part => approved.count(other => other == part) <= right.count(other => other == part)
-    )
-  })
 }
 
 test "every rejected reply has a mistake, and every mistake but a space has a pair" (
@@ -226,356 +79,8 @@ test "any text that's rejected has a mistake, and every mistake but a space has 
   setting.expect_help(judge(setting.language, setting.audience, line))
 }
 
-test "a speech is too long to mark" {
-  setting = setting_of(1, :gate)
-  expect judge(setting.language, setting.audience, "la ".repeat(11)) is :rejected(_, _)
-  expect judge(setting.language, setting.audience, "la ".repeat(12)) is :far_too_long
-  expect judge(setting.language, setting.audience, "us".repeat(50)) is :rejected(_, _)
-  expect judge(setting.language, setting.audience, "us".repeat(51)) is :far_too_long
-}
-
 test "a stray verb that hasn't been heard yet still leads to a pair" {
   setting = setting_of(0, :banquet)
   stray: Word = [:noun(:cook), :verb(meaning.Verb { topic: :faith, is_kind: true })]
   setting.expect_help(setting.judge_words([stray] + setting.right_words()))
-}
-
-// Returns the words with the part in each place that it could go, as a word or inside one.
-fn ways_to_add(part: Part, words: [Word]) -> List<List<Word>> {
-  var attempts = List<List<Word>>()
-  for at in 0..=words.size {
-    var apart = copy words
-    apart.insert(at, [part])
-    attempts.push(apart)
-  }
-
-  for at, word in words {
-    for place in 0..=word.size {
-      var inside = copy words
-      inside[at].insert(place, part)
-      attempts.push(inside)
-    }
-  }
-
-  attempts
-}
-
-test "a marker of negation is misplaced anywhere but in its own place" {
-  setting = setting_of(each(0..30), :banquet)
-  right = setting.right_words()
-  for marker in right.flatten().filter(part => part.is_negation()) {
-    others =
-      right.map(word => word.filter(part => part != marker)).filter(word => not word.is_empty())
-    expected = Mark {
-      text: setting.language.spelling(marker),
-      verdict: :mistake(:misplaced_negation, :negation),
-    }
-
-    for words in ways_to_add(marker, others).filter(words => words != right) {
-      :rejected(_, marked) = setting.judge_words(words) else panic("it isn't a sentence")
-
-      // If it's only run into the noun beside it, that's a missing space.
-      is_in_order = words.flatten() == right.flatten()
-      is_on_noun = words.any(word => word.has(marker) and word.any(part => part is :noun(_)))
-      expect marked.any(is_about_space) == (is_in_order and is_on_noun)
-
-      is_joined = words.any(word => word.has(marker) and word.any(part => part is :verb(_)))
-      should_join = right.size == 3
-      expect marked.has(expected) == (not is_in_order or is_joined != should_join)
-    }
-  }
-}
-
-test "negation isn't blamed for a verb that's left out" (seed: Int) {
-  setting = setting_of(seed, :banquet)
-  words = setting.right_words().map(word => word.filter(part => part is not :verb(_)))
-  expect mistakes(setting.judge_words(words)) is [(:missing(:verb(_)), _)]
-  setting.expect_true_marks(words)
-}
-
-test "a noun's parts out of order point to a pair that has those endings" (seed: Int) {
-  setting = setting_of(seed, each(Stage.all))
-  for at, word in setting.right_words() {
-    if word[0] is not :noun(_) { continue }
-    var words = setting.right_words()
-    words[at].swap(word.size - 2, word.size - 1)
-    [(:ending_order, lesson)] = mistakes(setting.judge_words(words)) else panic("it's one mistake")
-    examples = setting.audience.examples
-    pair = evidence.find_pair(examples, lesson) else panic("the lesson has a pair")
-    shown = [pair.first, pair.second].flat_map(
-      position => setting.language.grammar.words(examples[position].statement)
-    )
-    expect shown.any(other => shape_of(other) == shape_of(word))
-    expect (lesson is :roles) == (word.size == 2)
-  }
-}
-
-fn shape_of(word: [Part]) -> List<Str> {
-  word.map(part => match part {
-    :noun(_) => "noun"
-    :role(_) => "role"
-    :plural => "number"
-    :owner(_) => "owner"
-    :verb(_) | :not_before | :not_after => "verb"
-  })
-}
-
-test "a doubled ending is one too many" (seed: Int, stage: Stage, role: meaning.Role) {
-  setting = setting_of(seed, stage)
-  words = setting.right_words()
-    .map(word => if word.has(:role(role)) { word + [:role(role)] } else { word })
-  expect mistakes(setting.judge_words(words)) == [(:extra, :roles)]
-}
-
-// The right replies are "situs nodor sulan" at the gate, and "tinomus bomunor sulan on" at the
-// banquet.
-test "an extra part with no pair of its own points to a pair for its word" {
-  (stage, line, lesson) = each(
-    (Stage.gate, "situsx nodor sulan", Lesson.roles),
-    (Stage.gate, "situs nodorab sulan", Lesson.roles),
-    (Stage.gate, "situs nodor sulanx", Lesson.topic(:affection)),
-    (Stage.gate, "situs nodor sulanlum", Lesson.topic(:affection)),
-    (Stage.gate, "situs nodor sulan x", Lesson.roles),
-    (Stage.banquet, "tinomus bomunor sulanx on", Lesson.negation),
-    (Stage.banquet, "tinomus bomunor sulan on x", Lesson.negation),
-  )
-  setting = setting_of(1, stage)
-  expect mistakes(judge(setting.language, setting.audience, line)) == [(:extra, lesson)]
-}
-
-// "Duris" means "admire", which isn't heard until the banquet, and "dasur" means "despise".
-test "a verb that would be accepted isn't blamed" {
-  (stage, line, mistake) = each(
-    (Stage.gate, "sitor nodor duris", (Fault.wrong(:role(:subject)), Lesson.roles)),
-    (Stage.banquet, "tinomus bomunor dasur sulan on", (Fault.extra, Lesson.negation)),
-  )
-  expect setting_of(1, stage).mistakes_in_line(line) == [mistake]
-}
-
-test "a slip gets the same marks whichever verb the player chose" (
-  seed: Int,
-  stage: Stage,
-  topic: Topic,
-) {
-  setting = setting_of(seed, stage)
-  right = setting.language.grammar.words(setting.audience.brief.on_topic(topic))
-  for at, word in right {
-    for place, part in word {
-      if part is :verb(_) { continue }
-      var words = copy right
-      _ = words[at].remove(place)
-      expect mistakes(setting.judge_words(words)) == [(:missing(part), lesson_of(part))]
-    }
-  }
-}
-
-test "a part in its right place isn't blamed for a stray one" {
-  (stage, line, lesson) = each(
-    (Stage.banquet, "tinomus bomunor on sulan on", Lesson.negation),
-    (Stage.banquet, "tinomus bomunor sulan onn", Lesson.negation),
-    (Stage.treaty, "sit-us-id-us-ab lum-ut-or rim", Lesson.roles),
-  )
-  expect setting_of(1, stage).mistakes_in_line(line) == [(:extra, lesson)]
-}
-
-// Returns the words without the pieces that are marked as extra.
-fn without_extras(words: [Word], marked: [Mark]) -> List<Word> {
-  var kept = List<Word>(), next = 0
-  for word in words {
-    var parts = List<Part>()
-    for part in word {
-      if marked[next].verdict is not :mistake(:extra, _) { parts.push(part) }
-      next += 1
-    }
-
-    kept.push(parts)
-  }
-
-  kept
-}
-
-test "any part added anywhere is one mistake, and striking that out mends the reply" (
-  seed: Int,
-  stage: Stage,
-  stray: Part,
-) {
-  setting = setting_of(seed, stage)
-  right = setting.right_words()
-  for part in right.flatten() + [stray] {
-    for words in ways_to_add(part, right) {
-      :rejected(_, marked) = setting.judge_words(words) else panic("it has a part too many")
-      expect marks.mistakes_in(marked) is [(:extra, _)]
-      expect setting.judge_words(without_extras(words, marked)) is :accepted(_)
-    }
-  }
-}
-
-// The roots should be "sit" and "tinom", and the plural "ab". "On" marks negation.
-test "a misspelling isn't blamed on other parts" {
-  (stage, line, misspelled) = each(
-    (Stage.gate, "si-us nod-or sulan", [Part.noun(:cook)][..]),
-    (Stage.banquet, "tinonus bomunor sulan on", [Part.noun(:poet)][..]),
-    (Stage.treaty, "sat-id-us-ap lum-ut-or rim", [Part.noun(:cook), Part.plural][..]),
-  )
-  expect setting_of(1, stage).mistakes_in_line(line)
-    == misspelled.map(part => (Fault.wrong(part), lesson_of(part)))
-}
-
-fn Setting.right_spellings(self) -> List<List<Text>> {
-  @right_words().map(word => word.map(part => "{@language.spelling(part)}"))
-}
-
-fn Setting.is_made_of_parts(self, text: Str) -> Bool {
-  @language.hear(text).flatten().all(piece => piece.part is not none)
-}
-
-fn Setting.has_verb(self, text: Str) -> Bool {
-  meaning.all_verbs().any(verb => text.contains(@language.spelling(:verb(verb))))
-}
-
-fn Setting.lessons_for(self, spellings: [List<Text>]) -> Set<Lesson> {
-  line = spellings.map(word => word.join("")).join(" ")
-  Set.of(@mistakes_in_line(line).map(((_, lesson)) => lesson))
-}
-
-test "a slip of one letter points to its own part's pair, and no other" (
-  seed: Int,
-  stage: Stage,
-  letter: u8,
-) {
-  setting = setting_of(seed, stage)
-  for at, word in setting.right_words() {
-    for place, part in word {
-      for typo in misspellings(setting.language.spelling(part), Char('a' + letter % 26)) {
-        var spellings = setting.right_spellings()
-        spellings[at][place] = typo
-
-        // Such a slip looks just like a choice of other parts, or of another verb.
-        if setting.is_made_of_parts(spellings[at].join("")) or setting.has_verb(typo) { continue }
-        expect setting.lessons_for(spellings) == Set.of([lesson_of(part)])
-      }
-    }
-  }
-}
-
-test "however many parts of a noun are misspelled, the rest are found" (
-  seed: Int,
-  stage: Stage,
-  choice: u8,
-) {
-  setting = setting_of(seed, stage)
-  for at, word in setting.right_words() {
-    if word[0] is not :noun(_) { continue }
-    var spellings = setting.right_spellings(), expected = Set<Lesson>()
-    for place, part in word {
-      if (Int(choice) >> place) % 2 == 0 {
-        spellings[at][place] = "xy"
-        expected.add(lesson_of(part))
-      }
-    }
-
-    if not expected.is_empty() { expect setting.lessons_for(spellings) == expected }
-  }
-}
-
-fn strict_setting(seed: Int, stage: Stage) -> Setting {
-  var setting = setting_of(seed, stage)
-  setting.audience.brief.topic = setting.audience.topic
-  setting
-}
-
-test "if the day's verb is asked for, any other is one mistake" (seed: Int, stage: Stage) {
-  setting = strict_setting(seed, stage)
-  right = setting.audience.model_reply()
-  expect setting.judge_words(setting.right_words()) == :accepted(right)
-  for verb in meaning.all_verbs().filter(verb => verb != right.verb) {
-    expect setting.mistakes_in(Statement { ..right, verb })
-      == [(:wrong(:verb(right.verb)), :topic(setting.audience.topic))]
-  }
-}
-
-test "if the day's verb is asked for, another verb and a missing part are both marked" (
-  seed: Int,
-  stage: Stage,
-  topic: Topic,
-) {
-  setting = strict_setting(seed, stage)
-  if topic == setting.audience.topic { return }
-  wanted = Part.verb(setting.audience.model_reply().verb)
-  said = setting.language.grammar.words(setting.audience.brief.on_topic(topic))
-  for at, word in said {
-    for place, part in word {
-      if part is :verb(_) { continue }
-      var words = copy said
-      _ = words[at].remove(place)
-      found = mistakes(setting.judge_words(words))
-      expect found.size == 2
-      expect found.has((:wrong(wanted), lesson_of(wanted)))
-      expect found.has((:missing(part), lesson_of(part)))
-    }
-  }
-}
-
-fn Setting.right_texts(self, topic: Topic) -> List<Text> {
-  tidying.tongue_words(@language.speak(@audience.brief.on_topic(topic)))
-}
-
-// Says whether the words are the right reply on this topic, but for one slip in one of them.
-fn Setting.is_one_slip_from(self, topic: Topic, texts: [Text]) -> Bool {
-  right = @right_texts(topic)
-  [at] = List.filled_by(right.size, at => at).filter(at => texts[at] != right[at]) else return false
-  texts[at].char_list().any(letter => slips_of(right[at], letter).has(texts[at]))
-}
-
-// Judges the line as if no other verb would do.
-fn Setting.judge_against(self, topic: Topic, line: Str) -> Judgment {
-  var audience = copy @audience
-  audience.topic = topic
-  audience.brief.topic = topic
-  judge(@language, audience, line)
-}
-
-test "any slip in a heard verb or its negation is marked against a verb that's so near" (
-  seed: Int,
-  stage: Stage,
-  day: u8,
-  letter: u8,
-) {
-  setting = setting_of(seed, stage)
-  heard = Topic.all[..=Int(stage)]
-  topic = heard[Int(day) % heard.size]
-  for at, word in setting.language.grammar.words(setting.audience.brief.on_topic(topic)) {
-    if word[0] is :noun(_) { continue }
-    var texts = setting.right_texts(topic)
-    for typo in slips_of(texts[at], Char('a' + letter % 26)) {
-      if setting.is_made_of_parts(typo) { continue }
-      texts[at] = typo
-      line = texts.join(" ")
-      judgment = judge(setting.language, setting.audience, line)
-      near = heard.filter(other => setting.is_one_slip_from(other, texts))
-      expect near.any(other => judgment == setting.judge_against(other, line))
-    }
-  }
-}
-
-// With seed 1, "bud" means "trust", which isn't heard until the treaty.
-test "a slip in a verb that hasn't been heard, or is of the other tone, gets the day's verb" {
-  wanted = Part.verb(meaning.Verb { topic: :esteem, is_kind: true })
-  expect setting_of(1, :banquet).mistakes_in_line("tinomus bomunor {each("bux", "tubel")} on")
-    == [(:wrong(wanted), :topic(:esteem))]
-}
-
-// The right replies are "tinomus bomunor sulan on" and, with seed 3, "nusulad bukus duleb".
-test "a slip in an earlier verb is still marked against it when something else is wrong too" {
-  (seed, line) = each(
-    (1, "tinomus bomunor sulen"),
-    (1, "tinomus bomunor sulenon"),
-    (1, "tinomor bomunor sulen on"),
-    (1, "sulen on tinomus bomunor"),
-    (1, "tinomus duros sulen on"),
-    (3, "sulod bukus duleb"),
-    (3, "nu sulod bukus duleb"),
-  )
-  setting = setting_of(seed, :banquet)
-  expect judge(setting.language, setting.audience, line) == setting.judge_against(:affection, line)
 }
