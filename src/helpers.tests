@@ -25,6 +25,30 @@ pub fn blocks_of(page: Page) -> List<Text> {
   page.lines[1..].join("\n").split_text("\n\n").map(block => single_spaced(block))
 }
 
+// Returns the rows that mark a part or the order, and not those for spaces.
+pub fn marks_on(rows: [Text]) -> List<Text> {
+  rows.filter(line => line.cut(' ').0 is "ok" | "XX" and not line.contains("space"))
+}
+
+pub fn wrong_marks_on(rows: [Text]) -> List<Text> {
+  marks_on(rows).filter(line => line.starts_with("XX"))
+}
+
+// Returns the two examples of each pair.
+pub fn pairs_on(rows: [Text]) -> List<Text> {
+  var examples = List<Text>()
+  for at, line in rows {
+    if line.starts_with("These differ only in") { examples.extend(rows[at + 1..at + 3]) }
+  }
+
+  examples
+}
+
+pub const love_pair: List<Text> = [
+  "1 nodus tinomor sulan The duke loves the poet.",
+  "7* nodus tinomor tubil The duke hates the poet.",
+]
+
 // Returns the text of the page that the line gets.
 pub fn say(edit game: Game, line: Str) -> Text { text_of(game.respond(line)) }
 

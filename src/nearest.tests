@@ -1,5 +1,6 @@
 import ./evidence { Lesson }
 import ./grammar { Part }
+import ./helpers { after_skips, blocks_of, love_pair, pairs_on, rows_of, wrong_marks_on }
 import ./marks { Fault, lesson_of }
 import ./puzzle { Stage }
 import ./reply { Judgment, judge }
@@ -150,4 +151,39 @@ test "if the day's verb is asked for, another verb and a missing part are both m
       expect found.has((:missing(part), lesson_of(part)))
     }
   }
+}
+
+test "a slip in an earlier day's verb is marked against that verb" {
+  var game = after_skips(5)
+  typo = each("sulen", "suln", "sualn")
+  page = rows_of(game.respond("tinomus bomunor {typo} on"))
+  expect wrong_marks_on(page) == ["XX {typo} doesn't mean \"love\" (compare 1 and 7)"]
+  expect pairs_on(page) == love_pair
+}
+
+test "a slip in an earlier verb's negation leaves its root unblamed" {
+  var game = after_skips(5, seed: 3)
+  page = rows_of(game.respond("nuusulad bukus duleb"))
+  expect wrong_marks_on(page) == ["XX u doesn't belong here (compare 9 and 14)"]
+  expect page.has(`ok sulad means "love"`)
+}
+
+test "a slip in the day's verb, or in any verb in the hard game, is marked against the day's" {
+  var ordinary = after_skips(5), hard = after_skips(5, mode: :hard)
+  expect wrong_marks_on(rows_of(ordinary.respond("tinomus bomunor dures on")))
+    == [`XX dures doesn't mean "admire" (compare 10 and 12)`]
+  expect wrong_marks_on(rows_of(hard.respond("tinomus bomunor sulen on")))
+    == [`XX sulen doesn't mean "admire" (compare 8 and 11)`]
+}
+
+test "a slip in a rude verb is marked against that verb, but in the hard game against the day's" {
+  var ordinary = after_skips(11), hard = after_skips(11, mode: :hard)
+  line = "sitidusab lumutor tubli"
+  expect rows_of(ordinary.respond(line)).filter(row => row.starts_with("XX"))
+    == [`XX tubli doesn't mean "hate" (compare 1 and 7)`]
+  [marks, pair, tally, _] = blocks_of(hard.respond(line)) else panic("a tally follows the pair")
+  expect marks.count("XX") == 1
+  expect marks.contains(`XX tubli doesn't mean "suspect" (compare 20 and 25)`)
+  expect pair.starts_with(`These differ only in whether the root is "trust" or "suspect": 20 `)
+  expect tally == "His daughter counts on her fingers: of 16, 21 and 25, exactly two are unkind."
 }

@@ -1,66 +1,11 @@
-// Checks the pages that mark a wrong reply.
-import ./helpers { after_skips, blocks_of, rows_of, say, skip }
+// Checks the pages that mark a reply with wrong spaces.
+import ./helpers {
+  after_skips, blocks_of, love_pair, marks_on, pairs_on, rows_of, say, skip, wrong_marks_on,
+}
 import ./meaning { Statement, Topic }
 import ./puzzle { Mode, Stage }
 
 fn spaces_on(page: [Text]) -> List<Text> { page.filter(line => line.contains("space")) }
-
-// Returns every mark but those for spaces.
-fn marks_on(page: [Text]) -> List<Text> {
-  page.filter(line => line.cut(' ').0 is "ok" | "XX" and not line.contains("space"))
-}
-
-fn mistakes_on(page: [Text]) -> List<Text> { marks_on(page).filter(line => line.starts_with("XX")) }
-
-// Returns the two examples of each pair.
-fn pairs_on(page: [Text]) -> List<Text> {
-  var rows = List<Text>()
-  for at, line in page {
-    if line.starts_with("These differ only in") { rows.extend(page[at + 1..at + 3]) }
-  }
-
-  rows
-}
-
-const love_pair: List<Text> = [
-  "1 nodus tinomor sulan The duke loves the poet.",
-  "7* nodus tinomor tubil The duke hates the poet.",
-]
-
-test "a slip in an earlier day's verb is marked against that verb" {
-  var game = after_skips(5)
-  typo = each("sulen", "suln", "sualn")
-  page = rows_of(game.respond("tinomus bomunor {typo} on"))
-  expect mistakes_on(page) == ["XX {typo} doesn't mean \"love\" (compare 1 and 7)"]
-  expect pairs_on(page) == love_pair
-}
-
-test "a slip in an earlier verb's negation leaves its root unblamed" {
-  var game = after_skips(5, seed: 3)
-  page = rows_of(game.respond("nuusulad bukus duleb"))
-  expect mistakes_on(page) == ["XX u doesn't belong here (compare 9 and 14)"]
-  expect page.has(`ok sulad means "love"`)
-}
-
-test "a slip in the day's verb, or in any verb in the hard game, is marked against the day's" {
-  var ordinary = after_skips(5), hard = after_skips(5, mode: :hard)
-  expect mistakes_on(rows_of(ordinary.respond("tinomus bomunor dures on")))
-    == [`XX dures doesn't mean "admire" (compare 10 and 12)`]
-  expect mistakes_on(rows_of(hard.respond("tinomus bomunor sulen on")))
-    == [`XX sulen doesn't mean "admire" (compare 8 and 11)`]
-}
-
-test "a slip in a rude verb is marked against that verb, but in the hard game against the day's" {
-  var ordinary = after_skips(11), hard = after_skips(11, mode: :hard)
-  line = "sitidusab lumutor tubli"
-  expect rows_of(ordinary.respond(line)).filter(row => row.starts_with("XX"))
-    == [`XX tubli doesn't mean "hate" (compare 1 and 7)`]
-  [marks, pair, tally, _] = blocks_of(hard.respond(line)) else panic("a tally follows the pair")
-  expect marks.count("XX") == 1
-  expect marks.contains(`XX tubli doesn't mean "suspect" (compare 20 and 25)`)
-  expect pair.starts_with(`These differ only in whether the root is "trust" or "suspect": 20 `)
-  expect tally == "His daughter counts on her fingers: of 16, 21 and 25, exactly two are unkind."
-}
 
 test "a wrong space costs the point, but no part is blamed for it" {
   var game = after_skips(2)
@@ -74,7 +19,7 @@ test "a wrong space costs the point, but no part is blamed for it" {
     `ok sulan means "love"`,
   ]
 
-  expect spaces_on(page) != [] and mistakes_on(page) == [] and pairs_on(page) == []
+  expect spaces_on(page) != [] and wrong_marks_on(page) == [] and pairs_on(page) == []
   expect game.respond("situs nodor sulan").lines[1] == "Well said."
   expect skip(edit game, 9).contains("You got 0 of 12")
 }
@@ -92,7 +37,7 @@ test "a wrong part is marked beside a wrong space" {
   var game = after_skips(2)
   page = rows_of(game.respond("situs nodortubil"))
   expect spaces_on(page) == [`XX ... a space is missing between "nodor" and "tubil"`]
-  expect mistakes_on(page) == [`XX tubil doesn't mean "love" (compare 1 and 7)`]
+  expect wrong_marks_on(page) == [`XX tubil doesn't mean "love" (compare 1 and 7)`]
   expect pairs_on(page) == love_pair
 }
 
@@ -107,7 +52,7 @@ test "a negation that's wrongly joined to its verb, or parted from it, is out of
   )
   var game = after_skips(5, seed)
   page = rows_of(game.respond(line))
-  expect mistakes_on(page) == [mistake] and pairs_on(page).size == 2 and spaces_on(page) == []
+  expect wrong_marks_on(page) == [mistake] and pairs_on(page).size == 2 and spaces_on(page) == []
 }
 
 test "a misplaced negation is marked before a missing space, and only it has a pair" {
@@ -146,7 +91,7 @@ test "a sentence that's spaced as twelve words is a speech, and costs nothing" {
 test "a sentence that's spaced as eleven words is marked, and costs the point" {
   var game = after_skips(2)
   page = rows_of(game.respond("sit u s n o d o r s u lan"))
-  expect marks_on(page).size == 5 and mistakes_on(page) == [] and pairs_on(page) == []
+  expect marks_on(page).size == 5 and wrong_marks_on(page) == [] and pairs_on(page) == []
   expect spaces_on(page).size == 8 and spaces_on(page).all(row => row.contains("doesn't belong"))
   expect say(edit game, "situs nodor sulan").starts_with("Well said.")
   expect skip(edit game, 9).contains("You got 0 of 12")
@@ -232,7 +177,7 @@ test "however a sentence is spaced, each wrong space is named, and its parts are
   // The question is still open, so the mended line is an answer to it.
   mended_page = rows_of(game.respond(spaced_at(letters, mended)))
   if mended_page[1] == "Well said." {
-    expect marks_on(page).size == parts and mistakes_on(page) == [] and pairs_on(page) == []
+    expect marks_on(page).size == parts and wrong_marks_on(page) == [] and pairs_on(page) == []
   } else {
     expect spaces_on(mended_page) == []
     expect marks_on(page) == marks_on(mended_page) and pairs_on(page) == pairs_on(mended_page)
