@@ -4,7 +4,8 @@ import ./evidence { lessons_in }
 import ./game { Game }
 import ./helpers { after_skips, rows_of, say, skip, text_of }
 import ./meaning { Statement, Verb }
-import ./puzzle { Mode }
+import ./mode { Mode }
+import ./puzzle
 
 test "a blank line repeats the question, and costs nothing" {
   var game = after_skips(each(0..3))

@@ -1,9 +1,10 @@
 // Marks each part of a wrong reply against one right reply, the target. It first works out which
 // typed word was meant for each slot, and then goes through each word's pieces.
-import ./evidence { Example, Lesson }
+import ./evidence { Lesson }
 import ./grammar { Part, Slot, Word }
 import ./marks { Mark, Verdict, are_alternatives, lesson_for_extra, lesson_of }
 import ./meaning { Statement }
+import ./puzzle { Audience }
 import ./tongue { Piece, Tongue }
 
 // A typed word is a list of pieces.
@@ -23,9 +24,9 @@ fn Casting.word_for(self, slot: Slot) -> Size? {
 // A typed reply, and the right one that it's compared with.
 pub data Comparison {
   language: read Tongue,
+  audience: read Audience,
   words: [Typed],
   target: Statement,
-  examples: [Example],
 }
 
 fn is_negation(piece: Piece) -> Bool { piece.part is some(part) and part.is_negation() }
@@ -226,7 +227,7 @@ fn Comparison.word_lesson(self, slot: Slot?) -> Lesson {
 }
 
 fn Comparison.extra_verdict(self, piece: Piece, slot: Slot?) -> Verdict {
-  :mistake(:extra, lesson_for_extra(piece.part, @word_lesson(slot), @examples))
+  :mistake(:extra, lesson_for_extra(piece.part, @word_lesson(slot), @audience))
 }
 
 fn Comparison.mark_word(

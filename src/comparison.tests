@@ -156,7 +156,7 @@ test "a noun's parts out of order point to a pair that has those endings" (seed:
     words[at].swap(word.size - 2, word.size - 1)
     [(:ending_order, lesson)] = mistakes(setting.judge_words(words)) else panic("it's one mistake")
     examples = setting.audience.examples
-    pair = evidence.find_pair(examples, lesson) else panic("the lesson has a pair")
+    pair = evidence.find_pair(examples, lesson, :ordinary) else panic("the lesson has a pair")
     shown = [pair.first, pair.second].flat_map(
       position => setting.language.grammar.words(examples[position].statement)
     )

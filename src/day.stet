@@ -3,8 +3,9 @@ import ./english
 import ./evidence { Speaker }
 import ./meaning { Topic }
 import ./page { Page }
-import ./puzzle { Audience, Puzzle, Question }
+import ./puzzle { Audience, Question }
 import ./story
+import ./tongue { Tongue }
 
 fn possible_opinions(topic: Topic, has_negation: Bool) -> Text {
   if not has_negation { return "\"{topic.kind}\" or \"{topic.rude}\"" }
@@ -18,7 +19,7 @@ fn new_examples(audience: Audience, speaker: Speaker) -> List<Int> {
     .filter(at => at >= audience.first_new and audience.examples[at].speaker == speaker)
 }
 
-pub fn open(edit page: Page, puzzle: Puzzle, audience: Audience) {
+pub fn open(edit page: Page, language: Tongue, audience: Audience) {
   scene = story.scene(audience.stage)
   page.paragraph("=== Day {Int(audience.stage) + 1}: {scene.title} ===")
   opinions = possible_opinions(audience.topic, audience.stage.has_negation())
@@ -27,42 +28,39 @@ pub fn open(edit page: Page, puzzle: Puzzle, audience: Audience) {
   )
 
   page.paragraph("The ambassador, as the interpreter tells it:")
-  page.examples(puzzle.tongue, audience.examples, new_examples(audience, :ambassador))
-  match puzzle.mode {
+  page.examples(language, audience.examples, new_examples(audience, :ambassador))
+  match audience.mode {
     :ordinary => {
       page.paragraph("His daughter (*), overheard:")
-      page.examples(puzzle.tongue, audience.examples, new_examples(audience, :child))
+      page.examples(language, audience.examples, new_examples(audience, :child))
     }
-    :hard => {
-      tally = audience.tally_for(audience.topic) else panic("each day of the hard game has one")
-      page.tally(audience.examples, tally)
-    }
+    :hard => page.tally(audience.examples, audience.tally_for(audience.topic))
   }
 }
 
-pub fn put_question(edit page: Page, puzzle: Puzzle, audience: Audience, question: Question) {
+pub fn put_question(edit page: Page, language: Tongue, audience: Audience, question: Question) {
   match question {
     :remark => {
       page.paragraph("The ambassador turns to the Queen:")
-      page.row("\"{puzzle.tongue.speak(audience.remark)}\"")
+      page.row("\"{language.speak(audience.remark)}\"")
       page.row("Interpreter: \"{english.write(audience.remark.flattered())}\"")
       page.paragraph("What did he really say? Answer in English.")
     }
     :aside => {
       page.paragraph("{story.scene(audience.stage).excuse}, the ambassador mutters:")
-      page.row("\"{puzzle.tongue.speak(audience.aside)}\"")
+      page.row("\"{language.speak(audience.aside)}\"")
       page.paragraph("What did he say? Give the whole sentence in English.")
     }
-    :reply => page.paragraph(story.instructions(audience.brief))
+    :reply => page.paragraph(story.instructions(audience.brief, audience.mode))
   }
 }
 
 // Puts the question again, in one paragraph.
-pub fn repeat_question(edit page: Page, puzzle: Puzzle, audience: Audience, question: Question) {
+pub fn repeat_question(edit page: Page, language: Tongue, audience: Audience, question: Question) {
   if question is :reply {
-    put_question(edit page, puzzle, audience, question)
+    put_question(edit page, language, audience, question)
   } else {
-    sentence = puzzle.tongue.speak(audience.answer_to(question))
+    sentence = language.speak(audience.answer_to(question))
     page.paragraph("In English, what does \"{sentence}\" really mean?")
   }
 }

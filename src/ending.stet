@@ -67,7 +67,7 @@ pub fn add(edit page: Page, puzzle: Puzzle, points: Int, question_count: Int) {
   last = puzzle.audiences.last() else panic("a puzzle has audiences")
   add_confession(edit page, last.examples)
   add_grammar(edit page, puzzle.tongue)
-  you = if puzzle.mode is :hard { "In the hard game, you" } else { "You" }
+  you = if last.mode is :hard { "In the hard game, you" } else { "You" }
   page.paragraph(
     "{you} got {points} of {question_count} at the first try, with no hint. The Queen names you {title(points)}."
   )

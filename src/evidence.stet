@@ -1,12 +1,12 @@
 // The examples that the player is shown, and the pairs of them that isolate one thing.
 import ./meaning { Noun, Owner, Phrase, Statement, Topic }
+import ./mode { Mode }
 
 pub type Speaker = ambassador | child
 
 pub data Example {
   speaker: Speaker,
-  statement: Statement,                 // what was really said
-  is_settled_by_tallies: Bool = false,  // true throughout the hard game, even if no tally names it
+  statement: Statement,  // what was really said
 }
 
 // Something that a pair of examples can teach.
@@ -92,10 +92,10 @@ fn phrases_contrast(lesson: Lesson, shown: Phrase, other: Phrase) -> Bool {
 // The same, for examples. Only the child can be believed about an opinion, whether she speaks or
 // counts. Any other lesson takes two of the ambassador's remarks, so that their translations also
 // differ in nothing else.
-fn examples_contrast(lesson: Lesson, shown: Example, other: Example) -> Bool {
+fn examples_contrast(lesson: Lesson, shown: Example, other: Example, mode: Mode) -> Bool {
   a = shown.statement
   b = other.statement
-  is_vouched_for = shown.speaker is :child or shown.is_settled_by_tallies
+  is_vouched_for = shown.speaker is :child or mode is :hard
   is_one_voice = shown.speaker is :ambassador and other.speaker is :ambassador
   match lesson {
     :topic(topic) => is_vouched_for
@@ -155,7 +155,7 @@ spec fn owner_count(statement: Statement) -> Int {
   one_if(statement.subject.owner is not none) + one_if(statement.object.owner is not none)
 }
 
-pub fn isolates(lesson: Lesson, a: Example, b: Example) -> Bool {
+pub fn isolates(lesson: Lesson, a: Example, b: Example, mode: Mode) -> Bool {
   spec is_minimal_pair = differ_in_one_thing(lesson, a.statement, b.statement)
     and differ_as_named(lesson, a.statement, b.statement)
   claim if result { is_minimal_pair }
@@ -166,57 +166,60 @@ pub fn isolates(lesson: Lesson, a: Example, b: Example) -> Bool {
       and differ_as_named(lesson, a.translation(), b.translation())
   }
 
-  // Where there are no tallies, the player is told which of the two is the negated one.
-  spec has_tallies = a.is_settled_by_tallies or b.is_settled_by_tallies
-  claim if result and lesson is :negation and not has_tallies {
+  // In the ordinary game, the player is told which of the two is the negated one.
+  claim if result and lesson is :negation and mode is :ordinary {
     a.translation().is_negated != b.translation().is_negated
   }
 
   // The player is never left to take the interpreter's word for an opinion.
   claim if result and opinion_differences(a.statement, b.statement) > 0 {
-    a.speaker is :child or b.speaker is :child or has_tallies
+    a.speaker is :child or b.speaker is :child or mode is :hard
   }
 
-  examples_contrast(lesson, a, b) or examples_contrast(lesson, b, a)
+  examples_contrast(lesson, a, b, mode) or examples_contrast(lesson, b, a, mode)
 }
 
 // Returns the earliest two examples that isolate the lesson.
-pub fn find_pair(examples: [Example], lesson: Lesson) -> Pair? {
+pub fn find_pair(examples: [Example], lesson: Lesson, mode: Mode) -> Pair? {
   claim if result is some(pair) {
     pair.first < pair.second < examples.size
-      and isolates(lesson, examples[pair.first], examples[pair.second])
+      and isolates(lesson, examples[pair.first], examples[pair.second], mode)
   }
 
   claim if result is none {
     every second in 0..examples.size {
-      every first in 0..second { not isolates(lesson, examples[first], examples[second]) }
+      every first in 0..second {
+        not isolates(lesson, examples[first], examples[second], mode)
+      }
     }
   }
 
   for second in 0..examples.size {
     for first in 0..second {
-      if isolates(lesson, examples[first], examples[second]) { return Pair { first, second } }
+      if isolates(lesson, examples[first], examples[second], mode) { return Pair { first, second } }
     }
   }
 
   none
 }
 
-pub spec fn has_pair(examples: [Example], lesson: Lesson) -> Bool {
+pub spec fn has_pair(examples: [Example], lesson: Lesson, mode: Mode) -> Bool {
   not every second in 0..examples.size {
-    every first in 0..second { not isolates(lesson, examples[first], examples[second]) }
+    every first in 0..second {
+      not isolates(lesson, examples[first], examples[second], mode)
+    }
   }
 }
 
 // There's a pair for each thing that the statement uses.
-pub spec fn explain(examples: [Example], statement: Statement) -> Bool {
+pub spec fn explain(examples: [Example], statement: Statement, mode: Mode) -> Bool {
   every lesson: Lesson {
-    uses_of(lesson, statement) == 0 or has_pair(examples, lesson)
+    uses_of(lesson, statement) == 0 or has_pair(examples, lesson, mode)
   }
 }
 
-pub fn teaches(examples: [Example], lesson: Lesson) -> Bool {
-  claim result == has_pair(examples, lesson)
+pub fn teaches(examples: [Example], lesson: Lesson, mode: Mode) -> Bool {
+  claim result == has_pair(examples, lesson, mode)
 
-  find_pair(examples, lesson) is not none
+  find_pair(examples, lesson, mode) is not none
 }

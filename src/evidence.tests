@@ -24,36 +24,36 @@ test "finds the pair for each lesson" {
     ambassador("duke loves my pies"),
   ]
 
-  expect find_pair(examples, :topic(:affection)) == Pair { first: 0, second: 1 }
-  expect find_pair(examples, :roles) == Pair { first: 1, second: 2 }
-  expect find_pair(examples, :noun(each(:cook, :pie))) == Pair { first: 2, second: 3 }
-  expect find_pair(examples, :negation) == Pair { first: 3, second: 4 }
-  expect find_pair(examples, :owner(:my)) == Pair { first: 3, second: 5 }
-  expect find_pair(examples, :plural) == Pair { first: 1, second: 6 }
-  expect find_pair(examples, :ending_order) == Pair { first: 5, second: 7 }
-  expect find_pair(examples, each(:noun(:duke), :owner(:your), :topic(:faith))) is none
+  expect find_pair(examples, :topic(:affection), :ordinary) == Pair { first: 0, second: 1 }
+  expect find_pair(examples, :roles, :ordinary) == Pair { first: 1, second: 2 }
+  expect find_pair(examples, :noun(each(:cook, :pie)), :ordinary) == Pair { first: 2, second: 3 }
+  expect find_pair(examples, :negation, :ordinary) == Pair { first: 3, second: 4 }
+  expect find_pair(examples, :owner(:my), :ordinary) == Pair { first: 3, second: 5 }
+  expect find_pair(examples, :plural, :ordinary) == Pair { first: 1, second: 6 }
+  expect find_pair(examples, :ending_order, :ordinary) == Pair { first: 5, second: 7 }
+  expect find_pair(examples, each(:noun(:duke), :owner(:your), :topic(:faith)), :ordinary) is none
 }
 
 test "the interpreter alone can't teach an opinion" {
   praise = ambassador("cook loves pie")
-  expect not isolates(:topic(:affection), praise, ambassador("cook hates pie"))
-  expect not isolates(:negation, praise, ambassador("cook does not love pie"))
+  expect not isolates(:topic(:affection), praise, ambassador("cook hates pie"), :ordinary)
+  expect not isolates(:negation, praise, ambassador("cook does not love pie"), :ordinary)
 }
 
 test "in the hard game, two of the ambassador's remarks can isolate an opinion" {
-  [praise, insult, snub] = ["loves", "hates", "does not love"].map(opinion => Example {
-    ..ambassador("cook {opinion} pie"),
-    is_settled_by_tallies: true,
-  }) else panic("there are three")
+  [praise, insult, snub] = ["loves", "hates", "does not love"].map(
+    opinion => ambassador("cook {opinion} pie")
+  ) else panic("there are three")
 
-  expect isolates(:topic(:affection), praise, insult) and isolates(:negation, praise, snub)
-  expect not isolates(each(Lesson.topic(:affection), Lesson.negation), insult, snub)
+  expect isolates(:topic(:affection), praise, insult, :hard)
+  expect isolates(:negation, praise, snub, :hard)
+  expect not isolates(each(Lesson.topic(:affection), Lesson.negation), insult, snub, :hard)
 }
 
 test "two changes at once isolate nothing" (lesson: Lesson) {
   other =
     ambassador(each("cooks love wig", "duke hates pie", "my cooks love pie", "pie hates cook"))
-  expect not isolates(lesson, ambassador("cook loves pie"), other)
+  expect not isolates(lesson, ambassador("cook loves pie"), other, each(Mode.all))
 }
 
 test "lists what a statement takes to know" {

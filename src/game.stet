@@ -8,9 +8,10 @@ import ./english
 import ./evidence { lessons_in }
 import ./marks { Mark }
 import ./meaning { Statement }
+import ./mode { Mode }
 import ./notes
 import ./page { Page }
-import ./puzzle { Audience, Mode, Puzzle, Question }
+import ./puzzle { Audience, Puzzle, Question }
 import ./reading
 import ./reply
 import ./score { Score }
@@ -77,7 +78,7 @@ spec fn Game.is_answered_by(self, line: Str) -> Bool {
   audience = @puzzle.audiences.get(@finished / 3) else return false
   if is_ask(line) { return false }
   if @finished % 3 == 2 {
-    return @puzzle.tongue.understand(line) is some(said) and audience.brief.is_met_by(said)
+    return @puzzle.tongue.understand(line) is some(said) and audience.accepts(said)
   }
 
   if is_command(line) { return false }
@@ -96,16 +97,16 @@ fn Game.is_reply(self, line: Str) -> Bool {
 pub fn Game.opening(self) -> Page {
   var page = Page()
   page.paragraph(
-    "THE FLATTERING INTERPRETER (seed {@seed}{if @is_hard() { ", hard" } else { "" }})"
+    "THE FLATTERING INTERPRETER (seed {@seed}{if @mode() is :hard { ", hard" } else { "" }})"
   )
-  for paragraph in story.opening(@puzzle.mode) { page.paragraph(paragraph) }
+  for paragraph in story.opening(@mode()) { page.paragraph(paragraph) }
   page.paragraph("At any time you can type notes, hint, skip, help or quit.")
   page.paragraph(story.asking_rules)
   @put_question(edit page)
   page
 }
 
-fn Game.is_hard(self) -> Bool { @puzzle.mode is :hard }
+fn Game.mode(self) -> Mode { @audience().mode }
 fn Game.question_count(self) -> Int { @puzzle.audiences.size * Question.all.size }
 fn Game.audience(self) -> read Audience { @puzzle.audiences[@finished / Question.all.size] }
 fn Game.question(self) -> Question { Question.all[@finished % Question.all.size] }
@@ -140,11 +141,11 @@ fn Game.obey(edit self, edit page: Page, command: Command) {
     :help => {
       page.paragraph("Type your answer. You may put hyphens between a word's parts. Or type:")
       for line in command_help { page.row(line) }
-      if @is_hard() { page.paragraph(story.tally_rules) }
+      if @mode() is :hard { page.paragraph(story.tally_rules) }
       @repeat_question(edit page)
     }
     :quit => {
-      options = if @is_hard() { "--seed {@seed} --hard" } else { "--seed {@seed}" }
+      options = if @mode() is :hard { "--seed {@seed} --hard" } else { "--seed {@seed}" }
       page.paragraph("You slip away. To meet this ambassador again, use {options}.")
       @has_quit = true
     }
@@ -191,7 +192,7 @@ fn Game.check_translation(edit self, edit page: Page, line: Str) {
 
   if guess != truth {
     page.paragraph("Not quite. Here is his sentence, part by part:")
-    @correct(edit page, reading.mark(@puzzle.tongue, @audience().examples, truth, guess))
+    @correct(edit page, reading.mark(@puzzle.tongue, @audience(), truth, guess))
     return
   }
 
@@ -269,10 +270,10 @@ fn Game.advance(edit self, edit page: Page, said: Statement) {
 
 // A day's first question comes after that day's opening.
 fn Game.put_question(self, edit page: Page) {
-  if @question() is :remark { day.open(edit page, @puzzle, @audience()) }
-  day.put_question(edit page, @puzzle, @audience(), @question())
+  if @question() is :remark { day.open(edit page, @puzzle.tongue, @audience()) }
+  day.put_question(edit page, @puzzle.tongue, @audience(), @question())
 }
 
 fn Game.repeat_question(self, edit page: Page) {
-  day.repeat_question(edit page, @puzzle, @audience(), @question())
+  day.repeat_question(edit page, @puzzle.tongue, @audience(), @question())
 }

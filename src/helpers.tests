@@ -5,9 +5,9 @@ import ./english
 import ./game { Game }
 import ./grammar { Part }
 import ./meaning { Statement }
+import ./mode { Mode }
 import ./page { Page }
 import ./player { read_example }
-import ./puzzle { Mode }
 
 // Returns the whole page as one line, without the blank line that it begins with.
 pub fn text_of(page: Page) -> Text {

@@ -2,8 +2,8 @@
 import cli
 import io
 import ./game { Game }
+import ./mode { Mode }
 import ./page { Page }
-import ./puzzle { Mode }
 
 // Decode an ambassador's language, though his interpreter turns every insult into praise.
 data Options {

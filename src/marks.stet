@@ -1,6 +1,7 @@
 // What the player is told about each part of an answer.
-import ./evidence { Example, Lesson, teaches }
+import ./evidence { Lesson }
 import ./grammar { Part }
+import ./puzzle { Audience }
 import ./spacing { WrongSpace }
 
 pub type Fault =
@@ -37,12 +38,12 @@ pub fn are_alternatives(a: Part, b: Part) -> Bool {
 
 // Returns the lesson for something that shouldn't be there. It may be nonsense, or a part that
 // hasn't been heard yet, and then the best that the examples can show is how the word should look.
-pub fn lesson_for_extra(part: Part?, word_lesson: Lesson, examples: [Example]) -> Lesson {
-  if part is some(known) and not known.is_root() and teaches(examples, lesson_of(known)) {
+pub fn lesson_for_extra(part: Part?, word_lesson: Lesson, audience: Audience) -> Lesson {
+  if part is some(known) and not known.is_root() and audience.teaches(lesson_of(known)) {
     return lesson_of(known)
   }
 
-  if teaches(examples, word_lesson) { word_lesson } else { :roles }
+  if audience.teaches(word_lesson) { word_lesson } else { :roles }
 }
 
 pub fn mistakes_in(marks: [Mark]) -> List<(Fault, Lesson)> {

@@ -86,10 +86,8 @@ pub fn Statement.flattered(self) -> Statement {
   Statement { ..self, verb: Verb { ..@verb, is_kind: true }, is_negated: false }
 }
 
-// What the player is asked to say. Unless a topic is given, that's the player's choice.
-pub data Brief { subject: Phrase, tone: Tone, object: Phrase, topic: Topic? = none }
-
-pub fn Brief.allows(self, topic: Topic) -> Bool { @topic is none or @topic == topic }
+// What the player is asked to say. It leaves the verb's topic open.
+pub data Brief { subject: Phrase, tone: Tone, object: Phrase }
 
 pub fn Brief.on_topic(self, topic: Topic) -> Statement {
   Statement {
@@ -101,7 +99,7 @@ pub fn Brief.on_topic(self, topic: Topic) -> Statement {
 }
 
 pub fn Brief.is_met_by(self, statement: Statement) -> Bool {
-  claim result == (statement == @on_topic(@topic else statement.verb.topic))
+  claim result == (statement == @on_topic(statement.verb.topic))
 
   // An insult never passes for a compliment, nor a compliment for an insult.
   claim if result { statement.is_unkind() == (@tone is :snub | :insult) }
@@ -113,5 +111,4 @@ pub fn Brief.is_met_by(self, statement: Statement) -> Bool {
     and statement.object == @object
     and statement.verb.is_kind == @tone.has_kind_verb
     and statement.is_negated == @tone.is_negated
-    and @allows(statement.verb.topic)
 }

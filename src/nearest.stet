@@ -1,7 +1,6 @@
 // Chooses the right reply that a wrong one is marked against. The Queen gives the people, objects
 // and tone, so only the verb has to be chosen.
 import ./comparison { Comparison, Typed }
-import ./evidence { teaches }
 import ./marks { Mark }
 import ./meaning { Statement, Topic }
 import ./puzzle { Audience }
@@ -11,11 +10,10 @@ import ./tongue { Tongue }
 // mistakes. In a tie, the verb that's listed first wins. A verb is passed over if one of its
 // mistakes would have no pair yet.
 pub fn fairest_marks(language: Tongue, audience: Audience, words: [Typed]) -> List<Mark> {
-  examples = audience.examples
   markings = shortlist(language, audience, words)
-    .map(topic => Comparison { language, words, target: audience.brief.on_topic(topic), examples })
+    .map(topic => Comparison { language, audience, words, target: audience.brief.on_topic(topic) })
     .map(comparison => comparison.mark())
-    .filter(marked => marks.lessons_to_review(marked).all(lesson => teaches(examples, lesson)))
+    .filter(marked => marks.lessons_to_review(marked).all(lesson => audience.teaches(lesson)))
   markings.min_by(marked => marks.mistakes_in(marked).size)
     else panic("a reply with a heard verb has a pair for each of its parts")
 }
@@ -26,13 +24,7 @@ pub fn fairest_marks(language: Tongue, audience: Audience, words: [Typed]) -> Li
 // 2. Those that would be, but for a negation that was left off or wrongly joined on.
 // 3. The verbs that were typed, in that order, and then the day's own.
 fn shortlist(language: Tongue, audience: Audience, words: [Typed]) -> List<Topic> {
-  model = Comparison {
-    language,
-    words,
-    target: audience.model_reply(),
-    examples: audience.examples,
-  }
-
+  model = Comparison { language, audience, words, target: audience.model_reply() }
   typo = model.misspelled_verb()
   heard = audience.topics_so_far().reversed()
   groups = [
@@ -45,7 +37,7 @@ fn shortlist(language: Tongue, audience: Audience, words: [Typed]) -> List<Topic
     Set.of(typed_topics(words) + [audience.topic]).keys(),
   ]
 
-  allowed = groups.map(group => group.filter(topic => audience.brief.allows(topic)))
+  allowed = groups.map(group => group.filter(topic => audience.allows(topic)))
   allowed.first_where(group => not group.is_empty()) else panic("the day's verb is always allowed")
 }
 

@@ -36,11 +36,11 @@ fn Setting.is_one_slip_from(self, topic: Topic, texts: [Text]) -> Bool {
   texts[at].char_list().any(letter => slips_of(right[at], letter).has(texts[at]))
 }
 
-// Judges the line as if no other verb would do.
+// Judges the line as if no other verb would do, as in the hard game on that verb's day.
 fn Setting.judge_against(self, topic: Topic, line: Str) -> Judgment {
   var audience = copy @audience
   audience.topic = topic
-  audience.brief.topic = topic
+  audience.mode = :hard
   judge(@language, audience, line)
 }
 
@@ -115,14 +115,8 @@ test "a slip gets the same marks whichever verb the player chose" (
   }
 }
 
-fn strict_setting(seed: Int, stage: Stage) -> Setting {
-  var setting = setting_of(seed, stage)
-  setting.audience.brief.topic = setting.audience.topic
-  setting
-}
-
 test "if the day's verb is asked for, any other is one mistake" (seed: Int, stage: Stage) {
-  setting = strict_setting(seed, stage)
+  setting = setting_of(seed, stage, :hard)
   right = setting.audience.model_reply()
   expect setting.judge_words(setting.right_words()) == :accepted(right)
   for verb in meaning.all_verbs().filter(verb => verb != right.verb) {
@@ -136,7 +130,7 @@ test "if the day's verb is asked for, another verb and a missing part are both m
   stage: Stage,
   topic: Topic,
 ) {
-  setting = strict_setting(seed, stage)
+  setting = setting_of(seed, stage, :hard)
   if topic == setting.audience.topic { return }
   wanted = Part.verb(setting.audience.model_reply().verb)
   said = setting.language.grammar.words(setting.audience.brief.on_topic(topic))

@@ -40,7 +40,7 @@ pub fn add(edit page: Page, puzzle: Puzzle, audience: Audience, search: Str) {
   })
 
   if not found.is_empty() {
-    page.paragraph(match puzzle.mode {
+    page.paragraph(match audience.mode {
       :ordinary => "Your notes. Only the daughter's opinions (*) can be taken as they stand."
       :hard => "Your notes. No opinion here can be taken as it stands."
     })

@@ -1,7 +1,7 @@
 import ./game { Game }
 import ./helpers { after_skips, blocks_of, daily_tallies, is_tally, say, sentences_on, skip }
+import ./mode { Mode }
 import ./player { read_example, read_tallies }
-import ./puzzle { Mode }
 
 test "the notes list what has been heard, and can be searched in either language" {
   var game = Game(1)

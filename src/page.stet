@@ -53,8 +53,9 @@ pub fn Page.tally(edit self, examples: [Example], counted: Tally) {
   )
 }
 
-fn pair_for(examples: [Example], lesson: Lesson) -> evidence.Pair {
-  find_pair(examples, lesson) else panic("only a lesson that has been taught is pointed to")
+fn pair_for(audience: Audience, lesson: Lesson) -> evidence.Pair {
+  find_pair(audience.examples, lesson, audience.mode)
+    else panic("only a lesson that has been taught is pointed to")
 }
 
 fn difference(lesson: Lesson) -> Text {
@@ -72,11 +73,11 @@ fn difference(lesson: Lesson) -> Text {
 // Adds the two examples that isolate the lesson, and any tally that tells a verb's roots apart.
 pub fn Page.pair(edit self, language: Tongue, audience: Audience, lesson: Lesson) {
   examples = audience.examples
-  pair = pair_for(examples, lesson)
+  pair = pair_for(audience, lesson)
   @paragraph("These differ only in {difference(lesson)}:")
   @examples(language, examples, [pair.first, pair.second])
-  if lesson is :topic(topic) and audience.tally_for(topic) is some(counted) {
-    @tally(examples, counted)
+  if audience.mode is :hard and lesson is :topic(topic) {
+    @tally(examples, audience.tally_for(topic))
   }
 }
 
@@ -113,11 +114,11 @@ fn fault_text(fault: marks.Fault) -> Text {
   }
 }
 
-fn verdict_text(verdict: Verdict, examples: [Example]) -> Text {
+fn verdict_text(verdict: Verdict, audience: Audience) -> Text {
   match verdict {
     :right(part) => does(part)
     :mistake(fault, lesson) => {
-      pair = pair_for(examples, lesson)
+      pair = pair_for(audience, lesson)
       "{fault_text(fault)} (compare {pair.first + 1} and {pair.second + 1})"
     }
     :wrong_space(space) => {
@@ -139,7 +140,7 @@ pub fn Page.marks(edit self, language: Tongue, audience: Audience, marked: [Mark
   width = texts.map(text => text.char_count()).max() else 0
   for at, mark in marked {
     sign = if mark.verdict is :right(_) { "ok" } else { "XX" }
-    @row("{sign}  {texts[at].pad_end(width)}  {verdict_text(mark.verdict, audience.examples)}")
+    @row("{sign}  {texts[at].pad_end(width)}  {verdict_text(mark.verdict, audience)}")
   }
 
   for lesson in lessons_to_review(marked).first_items(most_pairs_shown) {

@@ -1,5 +1,5 @@
-import ./evidence { teaches }
 import ./meaning { Noun, Owner, Topic, Verb }
+import ./mode { Mode }
 import ./player { read_example }
 import ./puzzle
 import ./reply
@@ -100,18 +100,19 @@ fn unshared(first: [Part], second: [Part]) -> List<Part> {
 }
 
 test "a pair's heading names what its two sentences differ in" (seed: Int) {
-  made = puzzle.generate(seed, each(puzzle.Mode.all))
-  examples = made.audiences[3].examples
+  made = puzzle.generate(seed, each(Mode.all))
   var lessons: List<Lesson> = [:roles, :negation, :plural, :ending_order]
   lessons += Owner.all.map(owner => Lesson.owner(owner))
   lessons += Topic.all.map(topic => Lesson.topic(topic))
-  lessons += Noun.all.map(noun => Lesson.noun(noun)).filter(lesson => teaches(examples, lesson))
+  lessons += Noun.all
+    .map(noun => Lesson.noun(noun))
+    .filter(lesson => made.audiences[3].teaches(lesson))
   for lesson in lessons {
     var page = Page()
     page.pair(made.tongue, made.audiences[3], lesson)
     ["", heading, first_row, second_row, ..] =
       page.lines else panic("a pair is a heading and two rows")
-    expect page.lines.size == 4 or (made.mode is :hard and lesson is :topic(_))
+    expect page.lines.size == 4 or (made.audiences[3].mode is :hard and lesson is :topic(_))
     first = parts_in_row(made.tongue, first_row)
     second = parts_in_row(made.tongue, second_row)
     expect match unshared(first, second) {
@@ -127,7 +128,7 @@ test "a pair's heading names what its two sentences differ in" (seed: Int) {
 }
 
 test "the pair for a part has that part in just one sentence" (seed: Int) {
-  made = puzzle.generate(seed, each(puzzle.Mode.all))
+  made = puzzle.generate(seed, each(Mode.all))
   examples = made.audiences[3].examples
   heard = examples.flat_map(example => made.tongue.grammar.words(example.statement).flatten())
   for part in Set.of(heard) {

@@ -4,8 +4,8 @@ import ./detective { Clue, Count, Theory }
 import ./english
 import ./game { Game }
 import ./meaning { Statement, Topic, Verb }
+import ./mode { Mode }
 import ./page { Page }
-import ./puzzle { Mode }
 
 const praise: List<Text> = ["love", "admire", "welcome", "trust"]
 

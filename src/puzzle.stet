@@ -2,11 +2,9 @@
 import random
 import ./evidence { Example, Lesson, Speaker, isolates, lessons_in, teaches }
 import ./meaning { Brief, Noun, Owner, Phrase, Role, Statement, Tone, Topic }
+import ./mode { Mode }
 import ./tally { Tally, fair_tallies }
 import ./tongue { Tongue }
-
-// In the hard game, the child translates nothing, and only counts.
-pub type Mode = ordinary | hard
 
 // The audiences, in order, with the number of nouns that each brings in and the tone of its reply.
 pub table Stage | people: Size | things: Size | reply_tone: Tone {
@@ -32,6 +30,7 @@ pub const first_stage_with_negation: Stage = Stage.all.first_where(
 pub fn Stage.has_negation(self) -> Bool { Int(self) >= Int(first_stage_with_negation) }
 
 pub data Audience {
+  mode: Mode,
   stage: Stage,
   topic: Topic,             // the topic that's new in this audience
   examples: List<Example>,  // all that has been heard so far, earliest first
@@ -42,7 +41,7 @@ pub data Audience {
   tallies: List<Tally> = [],  // in the hard game, one for each day so far, earliest first
 }
 
-pub data Puzzle { mode: Mode, tongue: Tongue, audiences: List<Audience> }
+pub data Puzzle { tongue: Tongue, audiences: List<Audience> }
 
 // Each audience asks these in turn.
 pub type Question = remark | aside | reply
@@ -61,19 +60,30 @@ pub fn Audience.answer_to(self, question: Question) -> Statement {
 
 pub fn Audience.topics_so_far(self) -> List<Topic> { Topic.all[..=Int(@topic)] }
 
-// Returns the tally of the day when the topic was new. The ordinary game has none.
-pub fn Audience.tally_for(self, topic: Topic) -> Tally? {
-  @tallies.first_where(counted => counted.topic == topic)
+pub fn Audience.teaches(self, lesson: Lesson) -> Bool { teaches(@examples, lesson, @mode) }
+
+// Says whether a reply may use a verb on this topic.
+pub fn Audience.allows(self, topic: Topic) -> Bool { @mode is :ordinary or topic == @topic }
+
+pub fn Audience.accepts(self, reply: Statement) -> Bool {
+  claim result == (reply == @brief.on_topic(if @mode is :hard { @topic } else { reply.verb.topic }))
+
+  @brief.is_met_by(reply) and @allows(reply.verb.topic)
+}
+
+// Returns the hard game's tally of the day when the topic was new.
+pub fn Audience.tally_for(self, topic: Topic) -> Tally {
+  @tallies.first_where(counted => counted.topic == topic) else panic("each day so far has a tally")
 }
 
 // Says whether the examples teach all that the three questions need.
 fn Audience.is_fair(self) -> Bool {
   [@remark, @aside, @model_reply()].all(
-    answer => lessons_in(answer).all(lesson => teaches(@examples, lesson))
+    answer => lessons_in(answer).all(lesson => @teaches(lesson))
   )
 }
 
-// What has been made up so far.
+// What has been made up so far. An Author writes only the ordinary game.
 type Author {
   rng: random.Rng,
   nouns: List<Noun> = [],
@@ -87,7 +97,7 @@ fn Author.pick<T: Copy>(edit self, choices: [T]) -> T {
   @rng.choice(choices) else panic("each stage brings in enough nouns to leave a choice")
 }
 
-fn Author.knows(self, lesson: Lesson) -> Bool { teaches(@examples, lesson) }
+fn Author.knows(self, lesson: Lesson) -> Bool { teaches(@examples, lesson, :ordinary) }
 
 // Things have no opinions, and nobody talks about their own kind.
 fn is_sensible(subject: Noun, object: Noun) -> Bool { subject.is_person and subject != object }
@@ -154,8 +164,9 @@ fn Author.teach_by_variation(edit self, lesson: Lesson, first_new: Size) {
   if @knows(lesson) { return }
   choices = @examples[first_new..]
     .flat_map(
-      base => variations(base.statement, @nouns)
-        .filter(statement => isolates(lesson, base, Example { speaker: :ambassador, statement }))
+      base => variations(base.statement, @nouns).filter(
+        statement => isolates(lesson, base, Example { speaker: :ambassador, statement }, :ordinary)
+      )
     )
     .filter(statement => not @examples.any(example => example.statement == statement))
   @add(:ambassador, @pick(choices))
@@ -203,9 +214,9 @@ fn Author.write_examples(edit self, stage: Stage, topic: Topic, new_nouns: [Noun
 
 fn Author.audience(edit self, stage: Stage, topic: Topic, new_nouns: [Noun]) -> Audience {
   // A question is never asked without the examples that answer it.
-  claim evidence.explain(result.examples, result.remark)
-  claim evidence.explain(result.examples, result.aside)
-  claim evidence.explain(result.examples, result.brief.on_topic(result.topic))
+  claim evidence.explain(result.examples, result.remark, result.mode)
+  claim evidence.explain(result.examples, result.aside, result.mode)
+  claim evidence.explain(result.examples, result.brief.on_topic(result.topic), result.mode)
 
   first_new = @examples.size
   @write_examples(stage, topic, new_nouns)
@@ -215,24 +226,33 @@ fn Author.audience(edit self, stage: Stage, topic: Topic, new_nouns: [Noun]) -> 
   aside_tone = if remark.is_unkind() { @pick(@tones()) } else { @unkind_tone() }
   aside = @question(aside_tone).on_topic(@pick(@topics))
   brief = @question(stage.reply_tone)
-  audience = Audience { stage, topic, examples: @examples, first_new, remark, aside, brief }
+  audience = Audience {
+    mode: :ordinary,
+    stage,
+    topic,
+    examples: @examples,
+    first_new,
+    remark,
+    aside,
+    brief,
+  }
+
   if not audience.is_fair() { panic("the examples teach all that the questions use") }
   audience
 }
 
-fn as_hard(example: Example) -> Example {
-  Example { speaker: :ambassador, statement: example.statement, is_settled_by_tallies: true }
-}
+fn as_ambassadors(example: Example) -> Example { Example { ..example, speaker: :ambassador } }
 
 // Gives the child's remarks to the ambassador, and adds her tallies.
 fn harden(edit rng: random.Rng, ordinary: [Audience]) -> List<Audience> {
-  // The questions are the same, but a reply needs the day's verb.
+  // The questions are the same, but under the hard game's rules.
   claim result.size == ordinary.size
   claim every day, audience in result {
-    audience.topic == ordinary[day].topic
+    audience.mode is :hard
+      and audience.topic == ordinary[day].topic
       and audience.remark == ordinary[day].remark
       and audience.aside == ordinary[day].aside
-      and audience.brief == Brief { ..ordinary[day].brief, topic: audience.topic }
+      and audience.brief == ordinary[day].brief
   }
 
   // Each day ends with a tally that tells its two roots apart.
@@ -246,14 +266,13 @@ fn harden(edit rng: random.Rng, ordinary: [Audience]) -> List<Audience> {
   var audiences = List<Audience>(), examples = List<Example>(), tallies = List<Tally>()
   for audience in ordinary {
     // Her remarks came last, which would give them away.
-    var heard = audience.examples[audience.first_new..].map(as_hard)
+    var heard = audience.examples[audience.first_new..].map(as_ambassadors)
     rng.shuffle(edit heard)
     examples.append(heard)
 
     choices = fair_tallies(examples, audience.topic, is_first_day: audience.stage is :gate)
     tallies.push(rng.choice(choices) else panic("some three examples settle each day's roots"))
-    brief = Brief { ..audience.brief, topic: audience.topic }
-    hard = Audience { ..audience, examples, brief, tallies }
+    hard = Audience { ..audience, mode: :hard, examples, tallies }
     if not hard.is_fair() { panic("the hard game has all of the ordinary game's pairs") }
     audiences.push(hard)
   }
@@ -263,6 +282,11 @@ fn harden(edit rng: random.Rng, ordinary: [Audience]) -> List<Audience> {
 
 // It uses no port, so nothing but the seed and the mode decides the puzzle.
 pub fn generate(seed: Int, mode: Mode = :ordinary) -> Puzzle uses nothing {
+  // Every day is of the game that was asked for, and has tallies just if that's the hard one.
+  claim every audience in result.audiences {
+    audience.mode == mode and audience.tallies.is_empty() == (mode is :ordinary)
+  }
+
   var rng = random.new(seed)
   language = tongue.invent(edit rng)
   var people = Noun.all.filter(noun => noun.is_person)
@@ -279,5 +303,5 @@ pub fn generate(seed: Int, mode: Mode = :ordinary) -> Puzzle uses nothing {
 
   // The hard game's draws come last, so that it has the ordinary game's sentences and questions.
   if mode is :hard { audiences = harden(edit author.rng, audiences) }
-  Puzzle { mode, tongue: language, audiences }
+  Puzzle { tongue: language, audiences }
 }

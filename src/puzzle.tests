@@ -38,7 +38,7 @@ test "each audience adds a handful of examples, and keeps the numbers of the old
 test "all that's heard has been taught" (seed: Int) {
   for audience in generate(seed).audiences {
     for statement in audience.examples.map(example => example.statement) + answers(audience) {
-      expect lessons_in(statement).all(lesson => teaches(audience.examples, lesson))
+      expect lessons_in(statement).all(lesson => audience.teaches(lesson))
     }
   }
 }
@@ -108,7 +108,7 @@ test "a hard game has its seed's tongue, sentences and questions, but no child" 
     expect audience.examples.size == usual.examples.size
     expect Set.of(new_statements(audience)) == Set.of(new_statements(usual))
     expect audience.examples.all(example => example.speaker is :ambassador)
-    expect usual.tallies == [] and not usual.examples.any(example => example.is_settled_by_tallies)
+    expect usual.tallies == [] and usual.mode is :ordinary and audience.mode is :hard
     expect audience.is_fair()
     expect audience.examples[..audience.first_new] == heard
     expect audience.tallies.size == day + 1 and audience.tallies[..day] == counted

@@ -1,8 +1,9 @@
 // Marks the player's translation of a remark against each part of that remark.
-import ./evidence { Example, Lesson }
+import ./evidence { Lesson }
 import ./grammar { Slot }
 import ./marks { Mark, Verdict, are_alternatives, lesson_for_extra, lesson_of }
 import ./meaning { Statement }
+import ./puzzle { Audience }
 import ./tongue { Tongue }
 
 fn root_lesson(statement: Statement, slot: Slot) -> Lesson {
@@ -15,7 +16,7 @@ fn root_lesson(statement: Statement, slot: Slot) -> Lesson {
 
 pub fn mark(
   language: Tongue,
-  examples: [Example],
+  audience: Audience,
   truth: Statement,
   guess: Statement,
 ) -> List<Mark> {
@@ -43,7 +44,7 @@ pub fn mark(
       guessed.filter(part => not said.any(other => other == part or are_alternatives(other, part)))
     imagined.dedup_by(lesson_of)
     for part in imagined {
-      lesson = lesson_for_extra(part, root_lesson(truth, slot), examples)
+      lesson = lesson_for_extra(part, root_lesson(truth, slot), audience)
       marked.push(Mark { text: "", verdict: :mistake(:imagined(part), lesson) })
     }
   }

@@ -1,5 +1,4 @@
 import ./english
-import ./evidence { teaches }
 import ./marks { Fault, lessons_to_review, mistakes_in }
 import ./meaning { Owner, Phrase }
 import ./puzzle { Stage }
@@ -7,9 +6,7 @@ import ./puzzle { Stage }
 // Marks a guess in the last audience, when all of the grammar has been taught.
 fn mistakes(seed: Int, truth: Str, guess: Str) -> List<(Fault, Lesson)> {
   made = puzzle.generate(seed)
-  mistakes_in(
-    mark(made.tongue, made.audiences[3].examples, english.read(truth), english.read(guess))
-  )
+  mistakes_in(mark(made.tongue, made.audiences[3], english.read(truth), english.read(guess)))
 }
 
 test "each slip is traced to its own part" (seed: Int) {
@@ -40,9 +37,9 @@ test "every wrong translation has a mistake, and every mistake has a pair" (
   if kept.0 { near.subject = truth.subject }
   if kept.1 { near.verb = truth.verb }
   if kept.2 { near.object = truth.object }
-  lessons = lessons_to_review(mark(made.tongue, audience.examples, truth, near))
+  lessons = lessons_to_review(mark(made.tongue, audience, truth, near))
   expect lessons.is_empty() == (near == truth)
-  expect lessons.all(lesson => teaches(audience.examples, lesson))
+  expect lessons.all(lesson => audience.teaches(lesson))
 }
 
 // Returns each way to say the phrase's noun or the other one.
@@ -84,7 +81,7 @@ test "every near guess is marked part by part, for just what it got wrong" {
   for subject in phrases_near(truth.subject, truth.object) {
     for object in phrases_near(truth.object, truth.subject) {
       guess = Statement { subject, verb, is_negated, object }
-      marked = mark(made.tongue, made.audiences[3].examples, truth, guess)
+      marked = mark(made.tongue, made.audiences[3], truth, guess)
       expect Set.of(lessons_to_review(marked)) == misunderstood(truth, guess)
 
       spoken = marked.filter(row => row.verdict is not :mistake(:imagined(_), _))
@@ -105,11 +102,7 @@ test "imagining what hasn't been taught points to the root of that word" {
     ("cook hates my poet", Lesson.noun(:poet)),
     ("cook does not hate poet", Lesson.topic(:affection)),
   )
-  marked = mark(
-    made.tongue,
-    made.audiences[0].examples,
-    english.read("cook hates poet"),
-    english.read(guess),
-  )
+  marked =
+    mark(made.tongue, made.audiences[0], english.read("cook hates poet"), english.read(guess))
   expect lessons_to_review(marked) == [lesson]
 }

@@ -20,11 +20,11 @@ pub type Judgment =
 
 pub fn judge(language: Tongue, audience: Audience, line: Str) -> Judgment {
   claim (result is :accepted(_))
-    == (language.understand(line) is some(said) and audience.brief.is_met_by(said))
+    == (language.understand(line) is some(said) and audience.accepts(said))
   claim if result is :accepted(said) { language.understand(line) == said }
 
   understood = language.understand(line)
-  if understood is some(said) and audience.brief.is_met_by(said) { return :accepted(said) }
+  if understood is some(said) and audience.accepts(said) { return :accepted(said) }
   words = language.hear(line)
   letters = words.sum(word => word.sum(piece => piece.text.char_count()))
   if words.size > most_words or letters > most_letters { return :far_too_long }

@@ -1,4 +1,3 @@
-import ./evidence { teaches }
 import ./grammar { Part, Word }
 import ./marks { lessons_to_review }
 import ./meaning { Topic }
@@ -38,7 +37,7 @@ fn Setting.expect_help(self, judgment: Judgment) {
   :rejected(_, marked) = judgment else return
   lessons = lessons_to_review(marked)
   expect not lessons.is_empty() or marked.any(is_about_space)
-  expect lessons.all(lesson => teaches(@audience.examples, lesson))
+  expect lessons.all(lesson => @audience.teaches(lesson))
 }
 
 test "every rejected reply has a mistake, and every mistake but a space has a pair" (

@@ -3,6 +3,7 @@ import ./evidence { Lesson }
 import ./grammar { Word }
 import ./marks { Fault, Mark, lesson_of }
 import ./meaning { Statement, Topic }
+import ./mode { Mode }
 import ./puzzle { Audience, Stage }
 import ./reply { Judgment, judge }
 import ./tongue { Tongue }
@@ -10,8 +11,8 @@ import ./tongue { Tongue }
 // One audience of one puzzle.
 pub data Setting { language: Tongue, audience: Audience }
 
-pub fn setting_of(seed: Int, stage: Stage) -> Setting {
-  made = puzzle.generate(seed)
+pub fn setting_of(seed: Int, stage: Stage, mode: Mode = :ordinary) -> Setting {
+  made = puzzle.generate(seed, mode)
   Setting { language: made.tongue, audience: made.audiences[Int(stage)] }
 }
 

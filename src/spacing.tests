@@ -3,7 +3,8 @@ import ./helpers {
   after_skips, blocks_of, love_pair, marks_on, pairs_on, rows_of, say, skip, wrong_marks_on,
 }
 import ./meaning { Statement, Topic }
-import ./puzzle { Mode, Stage }
+import ./mode { Mode }
+import ./puzzle { Stage }
 
 fn spaces_on(page: [Text]) -> List<Text> { page.filter(line => line.contains("space")) }
 

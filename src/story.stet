@@ -1,7 +1,8 @@
 // The words of the tale that frames the puzzle.
 import ./english
 import ./meaning { Brief }
-import ./puzzle { Mode, Stage }
+import ./mode { Mode }
+import ./puzzle { Stage }
 
 const premise: Str = "An ambassador has arrived, and the Queen wants to know what he really thinks. Her interpreter always gets the people and the objects right. But he has never passed on an unkind word: whatever the opinion, he makes it plain praise."
 
@@ -60,7 +61,7 @@ pub fn scene(stage: Stage) -> Scene {
 }
 
 // Returns the Queen's instructions for a reply.
-pub fn instructions(brief: Brief) -> Text {
+pub fn instructions(brief: Brief, mode: Mode) -> Text {
   (order, method) = match brief.tone {
     :praise => ("Be gracious.", "Use a kind verb.")
     :snub => ("Be chilly.", "Take any kind verb, and negate it.")
@@ -69,6 +70,6 @@ pub fn instructions(brief: Brief) -> Text {
   }
 
   think = if brief.subject.is_plural { "think" } else { "thinks" }
-  limit = if brief.topic is none { "" } else { " It must be one of today's verbs." }
+  limit = if mode is :hard { " It must be one of today's verbs." } else { "" }
   "The Queen whispers, \"{order}\" In his tongue, say what \"{english.phrase_text(brief.subject)}\" {think} of \"{english.phrase_text(brief.object)}\". {method}{limit}"
 }

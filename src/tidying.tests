@@ -1,7 +1,7 @@
 import ./english
 import ./game { Game }
 import ./helpers { Scrap, after_skips, line_of, right_line, say, skip, wrong_line }
-import ./puzzle { Mode }
+import ./mode { Mode }
 
 fn characters_with(property: Str) -> List<Char> {
   ranges = unicode.property_ranges(property) else panic("Unicode has that property")

@@ -1,4 +1,4 @@
-// Checks the hard game's pages.
+// Checks how the two games differ in the verbs that they allow, and in the pairs that they show.
 import ./game { Game }
 import ./helpers { after_skips, blocks_of, daily_tallies, is_tally, say, sentences_on, skip }
 
