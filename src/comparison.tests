@@ -233,7 +233,7 @@ test "any part added anywhere is one mistake, and striking that out mends the re
   for part in right.flatten() + [stray] {
     for words in ways_to_add(part, right) {
       :rejected(_, marked) = setting.judge_words(words) else panic("it has a part too many")
-      expect marks.mistakes_in(marked) is [(:extra, _)]
+      expect marks.mistakes_with_pairs(marked) is [(:extra, _)]
       expect setting.judge_words(without_extras(words, marked)) is :accepted(_)
     }
   }

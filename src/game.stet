@@ -3,9 +3,9 @@
 import printf
 import ./commands { Command, command_help, is_ask, is_command, is_just, read_command }
 import ./day
-import ./ending
 import ./english
 import ./evidence { lessons_in }
+import ./finale
 import ./marks { Mark }
 import ./meaning { Statement }
 import ./mode { Mode }
@@ -262,7 +262,7 @@ fn Game.advance(edit self, edit page: Page, said: Statement) {
   @finished += 1
   @score.start_next_question()
   if @is_over() {
-    ending.add(edit page, @puzzle, @score.points, @question_count())
+    finale.add(edit page, @puzzle, @score.points, @question_count())
   } else {
     @put_question(edit page)
   }

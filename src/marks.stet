@@ -46,7 +46,8 @@ pub fn lesson_for_extra(part: Part?, word_lesson: Lesson, audience: Audience) ->
   if audience.teaches(word_lesson) { word_lesson } else { :roles }
 }
 
-pub fn mistakes_in(marks: [Mark]) -> List<(Fault, Lesson)> {
+// Returns every mistake but the wrong spaces, which cost the point too, but have no pair.
+pub fn mistakes_with_pairs(marks: [Mark]) -> List<(Fault, Lesson)> {
   marks.filter_map(mark => if mark.verdict is :mistake(fault, lesson) {
     (fault, lesson)
   } else {
@@ -57,6 +58,6 @@ pub fn mistakes_in(marks: [Mark]) -> List<(Fault, Lesson)> {
 // Returns the lesson of each mistake, without repeats.
 pub fn lessons_to_review(marks: [Mark]) -> List<Lesson> {
   var lessons = List<Lesson>()
-  for (_, lesson) in mistakes_in(marks) { lessons.push_unique(lesson) }
+  for (_, lesson) in mistakes_with_pairs(marks) { lessons.push_unique(lesson) }
   lessons
 }

@@ -14,7 +14,7 @@ pub fn fairest_marks(language: Tongue, audience: Audience, words: [Typed]) -> Li
     .map(topic => Comparison { language, audience, words, target: audience.brief.on_topic(topic) })
     .map(comparison => comparison.mark())
     .filter(marked => marks.lessons_to_review(marked).all(lesson => audience.teaches(lesson)))
-  markings.min_by(marked => marks.mistakes_in(marked).size)
+  markings.min_by(marked => marks.mistakes_with_pairs(marked).size)
     else panic("a reply with a heard verb has a pair for each of its parts")
 }
 

@@ -1,12 +1,14 @@
 import ./english
-import ./marks { Fault, lessons_to_review, mistakes_in }
+import ./marks { Fault, lessons_to_review, mistakes_with_pairs }
 import ./meaning { Owner, Phrase }
 import ./puzzle { Stage }
 
 // Marks a guess in the last audience, when all of the grammar has been taught.
 fn mistakes(seed: Int, truth: Str, guess: Str) -> List<(Fault, Lesson)> {
   made = puzzle.generate(seed)
-  mistakes_in(mark(made.tongue, made.audiences[3], english.read(truth), english.read(guess)))
+  mistakes_with_pairs(
+    mark(made.tongue, made.audiences[3], english.read(truth), english.read(guess))
+  )
 }
 
 test "each slip is traced to its own part" (seed: Int) {

@@ -23,9 +23,10 @@ pub fn Setting.judge_words(self, words: [Word]) -> Judgment {
   judge(@language, @audience, line)
 }
 
+// Here and below, wrong spaces are left out.
 pub fn mistakes(judgment: Judgment) -> List<(Fault, Lesson)> {
   :rejected(_, marked) = judgment else panic("it should have been rejected")
-  marks.mistakes_in(marked)
+  marks.mistakes_with_pairs(marked)
 }
 
 pub fn Setting.mistakes_in_line(self, line: Str) -> List<(Fault, Lesson)> {

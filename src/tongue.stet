@@ -39,11 +39,17 @@ const endings: List<Part> = [
 
 const shortest_root = 3
 
-// A root doesn't begin with one of these, which would make a rude or misleading English word.
-const unwanted_openings: List<Text> = ["dik", "kum", "naz", "not", "sem", "ret"]
-
-// No word begins with one of these, whichever of its parts the letters come from.
-const offensive_words: List<Text> = ["nazi", "sodom", "semen", "moron", "boner"]
+// These two lists decide which tongue a seed draws. Adding to either, or taking from it, changes
+// the puzzles of some seeds that players may have noted down, and test/seeds.sh tries too few seeds
+// to be sure of noticing.
+//
+// They overlap because they act at different times. `invent_root` tries again at once if a root
+// begins with one of the first. That can't catch a word whose letters come from several parts, such
+// as the negation "na" before the root "zis", so `invent` then checks every whole word against the
+// second, and draws the whole tongue again. The first was in use before the second, and has to stay
+// for those seeds' sake.
+const unwanted_root_openings: List<Text> = ["dik", "kum", "naz", "not", "sem", "ret"]
+const unwanted_word_openings: List<Text> = ["nazi", "sodom", "semen", "moron", "boner"]
 
 const all_consonants: List<Text> = ["b", "d", "k", "l", "m", "n", "r", "s", "t", "v", "z"]
 const all_vowels: List<Text> = ["a", "e", "i", "o", "u"]
@@ -68,7 +74,7 @@ fn invent_root(
     if is_long { root += pick(edit rng, vowels) + pick(edit rng, consonants) }
     is_usable = consonants.all(consonant => root.count(consonant) <= 1)
       and not ending_spellings.any(ending => root.contains(ending))
-      and not unwanted_openings.any(opening => root.starts_with(opening))
+      and not unwanted_root_openings.any(opening => root.starts_with(opening))
     if is_usable { return root }
   }
 }
@@ -149,20 +155,21 @@ fn draw(edit rng: random.Rng) -> Tongue {
   Tongue { grammar: grammar.invent(edit rng), spellings }
 }
 
-fn is_unwanted(word: Str) -> Bool {
-  offensive_words.any(offensive => word.starts_with(offensive)) or english.is_noun_or_verb(word)
+// The game's own English words would mislead, so a change to those changes some seeds' puzzles too.
+fn is_unwanted_word(word: Str) -> Bool {
+  unwanted_word_openings.any(opening => word.starts_with(opening)) or english.is_noun_or_verb(word)
 }
 
 pub fn invent(edit rng: random.Rng) -> Tongue {
   // No sentence has an unwanted word, even one that only the player would think of saying.
   claim every statement: Statement {
-    every word in result.grammar.words(statement) { not is_unwanted(result.write_word(word)) }
+    every word in result.grammar.words(statement) { not is_unwanted_word(result.write_word(word)) }
   }
 
   // Players note their seeds down, so each keeps its first draw if it can.
   loop {
     drawn = draw(edit rng)
-    if not drawn.grammar.all_words().any(word => is_unwanted(drawn.write_word(word))) {
+    if not drawn.grammar.all_words().any(word => is_unwanted_word(drawn.write_word(word))) {
       return drawn
     }
   }
@@ -227,7 +234,7 @@ fn Tongue.first_piece(self, text: Str) -> Piece? {
 
 // Finds the longest part at the end of misspelled text, since one verb may end with another. So as
 // not to find one in the misspelling itself, it leaves room for a root before an ending.
-fn Tongue.last_piece(self, text: Str, has_root: Bool) -> Piece? {
+fn Tongue.last_piece(self, text: Str, is_root_found: Bool) -> Piece? {
   claim if result is some(piece) {
     piece.part is some(part) and piece.text == @spelling(part) and text.ends_with(piece.text)
   }
@@ -240,9 +247,9 @@ fn Tongue.last_piece(self, text: Str, has_root: Bool) -> Piece? {
 
     before = text.strip_suffix(spelling) else continue
     fits = if endings.has(part) {
-      has_root or before.size >= shortest_root
+      is_root_found or before.size >= shortest_root
     } else {
-      part is :verb(_) and not has_root
+      part is :verb(_) and not is_root_found
     }
 
     if fits and spelling.size > (longest?.text.size else 0) {
