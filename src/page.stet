@@ -31,12 +31,12 @@ pub fn Page.row(edit self, text: Str) { @lines.push("  {text}") }
 
 // Adds the examples at these positions, each with the translation that the player was given.
 pub fn Page.examples(edit self, language: Tongue, examples: [Example], positions: [Int]) {
-  width = positions.map(at => language.speak(examples[at].statement).size).max() else 0
-  for at in positions {
+  sentences = positions.map(at => language.speak(examples[at].statement))
+  width = sentences.map(sentence => sentence.size).max() else 0
+  for row, at in positions {
     example = examples[at]
     number = "{at + 1}".pad_start(2) + if example.speaker is :child { "*" } else { " " }
-    sentence = language.speak(example.statement).pad_end(width)
-    @row("{number} {sentence}  {english.write(example.translation())}")
+    @row("{number} {sentences[row].pad_end(width)}  {english.write(example.translation())}")
   }
 }
 
